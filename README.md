@@ -1,0 +1,3 @@
+# Support Request After Stroke
+
+A home support form for someone with aphasia. SPEC.md has the brief.
