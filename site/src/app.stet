@@ -1,4 +1,4 @@
-import ./rounds
+import ./inquiry
 
 var name = ""
 

@@ -1,0 +1,115 @@
+// Everything that the person has been asked about one need, and where that leaves it.
+import json { Json }
+import ./questions { Question, Reply, Side, Wish, are_in_conflict }
+import ./rounds { Round, Style, style_after }
+
+// Questions are tiring, so a need that's unsettled after this many rounds is left for a real talk.
+const rounds_per_try = 2
+
+pub type Doubt = asked_once | mixed | unsure | reopened
+pub type Standing = not_asked | open(Doubt) | firm(Wish)
+
+// The first `set_aside` rounds came before the person asked to start again. They stay on the
+// record, but no longer count.
+pub type Inquiry { pub readonly rounds: List<Round>, pub readonly set_aside: Size }
+  where set_aside <= rounds.size
+
+pub Inquiry is Json
+
+pub fn Inquiry.new() -> Inquiry { Inquiry { rounds: [], set_aside: 0 } }
+
+pub fn Inquiry.replies(self) -> List<Reply> { @rounds.flat_map(round => round.replies()) }
+
+pub fn Inquiry.current_round(self) -> Round? {
+  if @rounds.size > @set_aside { @rounds.last() } else { none }
+}
+
+// Only the latest round can make a need firm. Counting two replies out of three would let anyone
+// who answers three times confirm something, whatever they tapped.
+pub fn Inquiry.standing(self) -> Standing {
+  // A firm answer rests on two replies that agree, asked in two ways and tapped on two sides.
+  claim if result is :firm(wish) {
+    @rounds.last() is some(round)
+      and round.second is some(second)
+      and round.first.wish() == wish
+      and second.wish() == wish
+      and round.first.question.way != second.question.way
+      and round.first.question.layout == second.question.layout
+      and round.first.tapped != second.tapped
+  }
+
+  claim if @current_round()?.confirmed() is some(wish) { result == :firm(wish) }
+
+  // Replies that conflict leave the need open, and so are never taken for a refusal.
+  claim if @current_round() is some(round) and round.has_conflict() { result == :open(:mixed) }
+  claim (result == :not_asked) == @rounds.is_empty()
+
+  if @rounds.is_empty() { return :not_asked }
+  latest = @current_round() else return :open(:reopened)
+  if latest.confirmed() is some(wish) { return :firm(wish) }
+  if @rounds[@set_aside..].any(round => round.has_conflict()) { return :open(:mixed) }
+  if latest.is_waiting() { :open(:asked_once) } else { :open(:unsure) }
+}
+
+// How to begin an inquiry, which depends on the need and on how the other needs have gone.
+pub data Opening { style: Style, help_side: Side }
+
+fn Inquiry.next_style(self, opening: Opening) -> Style {
+  if @rounds.last() is some(last) { style_after(last.style) } else { opening.style }
+}
+
+// Returns none once the need is firm, or has been asked about enough for now.
+pub fn Inquiry.next_question(self, opening: Opening) -> Question? {
+  // A single answer is always rechecked, with the choices swapped over.
+  claim if @current_round() is some(round) and round.is_waiting() {
+    result is some(next)
+      and next.way == round.style.recheck
+      and next.help_side != round.first.question.help_side
+  }
+
+  // A first conflict is always followed up, in a way that its round didn't use.
+  claim if @rounds.size == @set_aside + 1
+      and @current_round() is some(round)
+      and round.has_conflict() {
+    result is some(next) and not round.style.asks(next.way) and next.way != :yes_or_no
+  }
+
+  claim if @standing() is :firm(_) { result is none }
+
+  if @current_round() is some(latest) {
+    if latest.is_waiting() { return latest.recheck() }
+    if latest.confirmed() is not none or @rounds.size - @set_aside >= rounds_per_try { return none }
+  }
+
+  @next_style(opening).opening_question(opening.help_side)
+}
+
+// Returns false if the reply isn't to the question that's due, as when another tab has just
+// answered it.
+pub fn Inquiry.add(edit self, opening: Opening, reply: Reply) -> Bool {
+  claim result == (old @next_question(opening) == reply.question)
+  claim if not result { identical(self, old self) }
+  claim if result { @replies() == old @replies() + [reply] }
+
+  if @next_question(opening) != reply.question { return false }
+  if @current_round() is some(latest) and latest.is_waiting() {
+    @rounds[@rounds.size - 1].second = reply
+  } else {
+    @rounds.push(Round { style: @next_style(opening), first: reply })
+  }
+
+  true
+}
+
+pub fn Inquiry.reopen(edit self) {
+  claim @standing() is :not_asked | :open(:reopened)
+  claim identical(@rounds, old @rounds)
+
+  @set_aside = @rounds.size
+}
+
+// Whether any two replies have meant different things, including those that no longer count.
+pub fn Inquiry.has_wavered(self) -> Bool {
+  replies = @replies()
+  replies.any(a => replies.any(b => are_in_conflict(a, b)))
+}
