@@ -1,4 +1,4 @@
-import ./inquiry
+import ./answers
 
 var name = ""
 

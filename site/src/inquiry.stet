@@ -20,6 +20,10 @@ pub fn Inquiry.new() -> Inquiry { Inquiry { rounds: [], set_aside: 0 } }
 
 pub fn Inquiry.replies(self) -> List<Reply> { @rounds.flat_map(round => round.replies()) }
 
+pub fn Inquiry.replies_that_count(self) -> Int {
+  @rounds[@set_aside..].sum(round => round.replies().size)
+}
+
 pub fn Inquiry.current_round(self) -> Round? {
   if @rounds.size > @set_aside { @rounds.last() } else { none }
 }

@@ -1,0 +1,79 @@
+// The person's own answers about every need, and which questions come next.
+import json { Json }
+import ./inquiry { Inquiry, Opening, Standing }
+import ./needs { Need, Pace, Topic }
+import ./questions { Question, Reply, Side }
+import ./rounds { Style }
+
+// One slip could be chance. After this many, the form stops opening with yes and no.
+const slips_allowed = 2
+
+pub type Prompt = about(Need, Question) | how_often(Topic)
+
+pub type Answers { inquiries: Map<Need, Inquiry>, paces: Map<Topic, Pace> }
+pub Answers is Json
+
+pub fn Answers.new() -> Answers { Answers { inquiries: Map(), paces: Map() } }
+
+pub fn Answers.inquiry(self, need: Need) -> Inquiry { @inquiries.get(need) else Inquiry() }
+
+pub fn Answers.standing(self, need: Need) -> Standing { @inquiry(need).standing() }
+
+pub fn Answers.wants_help_with(self, topic: Topic) -> Bool {
+  topic.needs().any(need => @standing(need) == :firm(:help))
+}
+
+// A pace counts only while there's some firm wish for help that it could apply to.
+pub fn Answers.pace(self, topic: Topic) -> Pace? {
+  if @wants_help_with(topic) { @paces.get(topic) } else { none }
+}
+
+// How many needs had a yes or a no that the recheck contradicted.
+pub fn Answers.yes_no_slips(self) -> Int {
+  Need.all.count(need => {
+    @inquiry(need).rounds.any(round => round.style.asks(:yes_or_no) and round.has_conflict())
+  })
+}
+
+fn Answers.opening(self, need: Need) -> Opening {
+  style = if @yes_no_slips() >= slips_allowed { Style.guided } else { Style.plain }
+
+  // The side changes after every second need, so that a run of like answers has no easy rhythm.
+  turn = Int(need) / 2 + @inquiry(need).rounds.size
+  Opening { style, help_side: if turn % 2 == 0 { Side.first } else { Side.second } }
+}
+
+// The questions that are due in a topic. The need that has had the fewest replies comes first,
+// which puts other questions between an answer and its recheck.
+pub fn Answers.prompts(self, topic: Topic) -> List<Prompt> {
+  var prompts = List<Prompt>()
+  for need in topic.needs().sorted_by(need => @inquiry(need).replies_that_count()) {
+    if @inquiry(need).next_question(@opening(need)) is some(question) {
+      prompts.push(:about(need, question))
+    }
+  }
+
+  if @wants_help_with(topic) and not @paces.has(topic) { prompts.push(:how_often(topic)) }
+  prompts
+}
+
+pub fn Answers.add_reply(edit self, need: Need, reply: Reply) -> Bool {
+  claim @inquiry(need).replies()
+    == (old self).inquiry(need).replies() + if result { [reply] } else { [] }
+  claim every other: Need {
+    other == need or @inquiry(other) == (old self).inquiry(other)
+  }
+
+  var changed = @inquiry(need)
+  if not changed.add(@opening(need), reply) { return false }
+  @inquiries[need] = changed
+  true
+}
+
+pub fn Answers.reopen(edit self, need: Need) {
+  if edit @inquiries.get(need) is some(found) { found.reopen() }
+}
+
+pub fn Answers.set_pace(edit self, topic: Topic, pace: Pace?) {
+  if pace is some(chosen) { @paces[topic] = chosen } else { _ = @paces.swap_remove(topic) }
+}

@@ -1,0 +1,71 @@
+import ./questions { Way, Wish, opposite }
+
+// Answers a topic's questions about needs until there are none left, and returns what was asked.
+fn answer_all(
+  edit answers: Answers,
+  topic: Topic,
+  choose: fn(Question) -> Side?,
+) -> List<(Need, Way)> {
+  var asked = List<(Need, Way)>()
+  while answers.prompts(topic).first() is some(:about(need, question)) {
+    expect answers.add_reply(need, Reply { question, tapped: choose(question), at: Clock.now() })
+    asked.push((need, question.way))
+  }
+
+  asked
+}
+
+// This person means "alone", but says yes to every question that offers it.
+fn always_yes(question: Question) -> Side? {
+  if question.way == :yes_or_no { question.help_side } else { opposite(question.help_side) }
+}
+
+test "other questions come between an answer and its recheck" {
+  var answers = Answers()
+  expect answer_all(edit answers, :calls, question => question.help_side) == [
+    (:doctor, :yes_or_no), (:family, :yes_or_no), (:ringing, :yes_or_no),
+    (:doctor, :pictures), (:family, :pictures), (:ringing, :pictures),
+  ]
+  expect answers.standing(:family) == :firm(:help)
+  expect answers.standing(:bags) == :not_asked
+}
+
+test "someone who says yes while meaning no gets what they meant, and is spared more yes and no" {
+  var answers = Answers()
+  expect answer_all(edit answers, :shopping, always_yes).size == 12
+  expect answers.yes_no_slips() == 3
+  asked = answer_all(edit answers, :outings, always_yes)
+  expect asked.map(it => it.1) == [:sentence, :sentence, :sentence, :sorting, :sorting, :sorting]
+  for need in [Need.food, :bags, :paying, :bus, :walk, :friends] {
+    expect answers.standing(need) == :firm(:alone)
+  }
+}
+
+test "the style of new needs changes at the second slip, and not the first" {
+  slips = each(1, 2)
+  var answers = Answers()
+  for need in [Need.food, :bags][..slips] {
+    for _ in 0..2 {
+      question =
+        answers.inquiry(need).next_question(answers.opening(need)) else panic("none is due")
+      expect answers.add_reply(need, Reply { question, tapped: :first, at: Clock.now() })
+    }
+  }
+
+  expect answers.opening(:bus).style == if slips == 1 { Style.plain } else { Style.guided }
+}
+
+test "how often is asked only where help is firmly wanted, and lapses if that changes" {
+  var answers = Answers()
+  _ = answer_all(edit answers, :calls, question => opposite(question.help_side))
+  expect answers.prompts(:calls).is_empty()
+
+  _ = answer_all(edit answers, :shopping, question => question.help_side)
+  expect answers.prompts(:shopping) == [:how_often(:shopping)]
+  answers.set_pace(:shopping, :daily)
+  expect answers.prompts(:shopping).is_empty()
+  expect answers.pace(:shopping) == :daily
+
+  for need in Topic.shopping.needs() { answers.reopen(need) }
+  expect answers.pace(:shopping) is none
+}
