@@ -1,4 +1,4 @@
-import ./answers
+import ./form
 
 var name = ""
 

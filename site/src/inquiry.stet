@@ -6,8 +6,8 @@ import ./rounds { Round, Style, style_after }
 // Questions are tiring, so a need that's unsettled after this many rounds is left for a real talk.
 const rounds_per_try = 2
 
-pub type Doubt = asked_once | mixed | unsure | reopened
-pub type Standing = not_asked | open(Doubt) | firm(Wish)
+pub type Doubt is Json = asked_once | mixed | unsure | reopened
+pub type Standing is Json = not_asked | open(Doubt) | firm(Wish)
 
 // The first `set_aside` rounds came before the person asked to start again. They stay on the
 // record, but no longer count.
@@ -19,6 +19,10 @@ pub Inquiry is Json
 pub fn Inquiry.new() -> Inquiry { Inquiry { rounds: [], set_aside: 0 } }
 
 pub fn Inquiry.replies(self) -> List<Reply> { @rounds.flat_map(round => round.replies()) }
+
+pub spec fn Inquiry.holds(self, reply: Reply) -> Bool {
+  any round in @rounds { round.first == reply or round.second == some(reply) }
+}
 
 pub fn Inquiry.replies_that_count(self) -> Int {
   @rounds[@set_aside..].sum(round => round.replies().size)

@@ -1,0 +1,69 @@
+// The whole form. Every change to it is a step that someone takes, and `Form.apply` decides what
+// that someone may do.
+import json { Json }
+import ./answers { Answers }
+import ./needs { Need, Pace, Topic }
+import ./questions { Reply, Wish }
+import ./statements { Advice, Statement, own_statements }
+
+pub type Answerer = me | helper(name: Text)
+
+pub type Step = reply(Need, Reply) | reopen(Need) | set_pace(Topic, Pace?) | advise(Need, Wish?)
+
+pub type Form { pub readonly own: Answers, pub readonly advice: List<Advice> }
+pub Form is Json
+
+pub fn Form.new() -> Form { Form { own: Answers(), advice: [] } }
+
+// The request, in the order that it's reviewed.
+pub fn Form.statements(self) -> List<Statement> {
+  // What's put in the person's mouth comes from their own answers alone.
+  claim every statement in result {
+    match statement {
+      :own(need, standing) => standing == @own.standing(need)
+      :pace(topic, pace) => @own.pace(topic) == pace
+      :advice(advice) => @advice.has(advice)
+    }
+  }
+
+  claim every advice in @advice { result.has(:advice(advice)) }
+
+  Topic.all.flat_map(topic => own_statements(@own, topic)) + @advice.map(it => Statement.advice(it))
+}
+
+pub fn Form.advice_from(self, helper: Str, need: Need) -> Wish? {
+  @advice.first_where(it => it.helper == helper and it.need == need)?.wish
+}
+
+// A step that isn't this answerer's to take does nothing.
+pub fn Form.apply(edit self, by: Answerer, step: Step) {
+  // A helper can't touch the person's answers, and all that they add is under their own name.
+  claim if by is :helper(name) {
+    identical(@own, old @own)
+      and every advice in @advice { advice.helper == name or (old @advice).has(advice) }
+  }
+
+  claim every advice in old @advice { by == :helper(advice.helper) or @advice.has(advice) }
+  claim if by == :me { @advice == old @advice }
+
+  // The only reply that's ever recorded is the one that the person has just given.
+  claim every need: Need {
+    every reply: Reply {
+      is_given = by == :me and step == :reply(need, reply)
+      if @own.inquiry(need).holds(reply) { is_given or (old @own).inquiry(need).holds(reply) }
+    }
+  }
+
+  match (by, step) {
+    (:me, :reply(need, reply)) => _ = @own.add_reply(need, reply)
+    (:me, :reopen(need)) => @own.reopen(need)
+    (:me, :set_pace(topic, pace)) => @own.set_pace(topic, pace)
+    (:helper(name), :advise(need, wish)) => @advise(name, need, wish)
+    (:me, :advise(_, _)) | (:helper(_), _) => {}
+  }
+}
+
+fn Form.advise(edit self, helper: Str, need: Need, wish: Wish?) {
+  @advice.retain(it => it.helper != helper or it.need != need)
+  if wish is some(chosen) { @advice.push(Advice { helper, need, wish: chosen }) }
+}

@@ -1,0 +1,58 @@
+// What holds over a whole form, however many steps and sittings it takes.
+import ./form { Answerer, Form, Step }
+import ./needs { Need }
+import ./questions { Reply, Side }
+
+// One spot on the screen falls on one of two choices that are side by side, and on one of two that
+// are stacked.
+pub data Spot { across: Side, down: Side }
+
+spec fn stays_on(reply: Reply, spot: Spot) -> Bool {
+  reply.tapped is none
+    or reply.tapped == if reply.question.layout == :across { spot.across } else { spot.down }
+}
+
+// Whether the person, and not a helper, gave this reply at some point.
+spec fn gave(steps: [(Answerer, Step)], need: Need, reply: Reply) -> Bool {
+  steps.has((:me, :reply(need, reply)))
+}
+
+// Fills in a new form by taking each step in turn, as the page does.
+pub fn fill_in(steps: [(Answerer, Step)]) -> Form {
+  // Nothing is firm unless the person said it twice, when asked in two different ways.
+  claim every need: Need {
+    if result.own.standing(need) is :firm(wish) {
+      any a: Reply {
+        any b: Reply {
+          gave(steps, need, a)
+            and gave(steps, need, b)
+            and a.wish() == wish
+            and b.wish() == wish
+            and a.question.way != b.question.way
+        }
+      }
+    }
+  }
+
+  // Whichever spot you pick, nothing is firm unless the person chose something away from it.
+  claim every need: Need {
+    every spot: Spot {
+      if result.own.standing(need) is :firm(_) {
+        any reply: Reply { gave(steps, need, reply) and not stays_on(reply, spot) }
+      }
+    }
+  }
+
+  var form = Form()
+  for done, (by, step) in steps {
+    invariant every need: Need {
+      every reply: Reply {
+        if form.own.inquiry(need).holds(reply) { gave(steps[..done], need, reply) }
+      }
+    }
+
+    form.apply(by, step)
+  }
+
+  form
+}
