@@ -8,12 +8,27 @@ import ./statements { Advice, Statement, own_statements }
 
 pub type Answerer = me | helper(name: Text)
 
-pub type Step = reply(Need, Reply) | reopen(Need) | set_pace(Topic, Pace?) | advise(Need, Wish?)
+pub type Verdict is Json = keep | change
 
-pub type Form { pub readonly own: Answers, pub readonly advice: List<Advice> }
+pub type Step =
+  | reply(Need, Reply)
+  | reopen(Need)
+  | set_pace(Topic, Pace?)
+  | review(Statement, Verdict)
+  | advise(Need, Wish?)
+
+// A review is of one exact statement, so it says nothing about whatever replaces that statement.
+data Review is Json { statement: Statement, verdict: Verdict }
+
+pub type Form {
+  pub readonly own: Answers,
+  pub readonly advice: List<Advice>,
+  reviews: List<Review>,
+}
+
 pub Form is Json
 
-pub fn Form.new() -> Form { Form { own: Answers(), advice: [] } }
+pub fn Form.new() -> Form { Form { own: Answers(), advice: [], reviews: [] } }
 
 // The request, in the order that it's reviewed.
 pub fn Form.statements(self) -> List<Statement> {
@@ -35,6 +50,14 @@ pub fn Form.advice_from(self, helper: Str, need: Need) -> Wish? {
   @advice.first_where(it => it.helper == helper and it.need == need)?.wish
 }
 
+pub fn Form.verdict(self, statement: Statement) -> Verdict? {
+  @reviews.first_where(it => it.statement == statement)?.verdict
+}
+
+pub fn Form.unreviewed(self) -> List<Statement> {
+  @statements().filter(statement => @verdict(statement) is none)
+}
+
 // A step that isn't this answerer's to take does nothing.
 pub fn Form.apply(edit self, by: Answerer, step: Step) {
   // A helper can't touch the person's answers, and all that they add is under their own name.
@@ -54,13 +77,54 @@ pub fn Form.apply(edit self, by: Answerer, step: Step) {
     }
   }
 
+  // Only the person reviews, and each step of theirs reviews no more than the statement it names.
+  claim every review in @reviews {
+    (old @reviews).has(review)
+      or (by == :me
+        and step is :review(statement, verdict)
+        and review == review_after(statement, verdict))
+  }
+
+  // A review can put an answer in doubt, but can never confirm it or turn it into its opposite.
+  claim if step is :review(_, _) {
+    every need: Need {
+      @own.standing(need) == (old @own).standing(need) or @own.standing(need) == :open(:reopened)
+    }
+  }
+
   match (by, step) {
     (:me, :reply(need, reply)) => _ = @own.add_reply(need, reply)
     (:me, :reopen(need)) => @own.reopen(need)
     (:me, :set_pace(topic, pace)) => @own.set_pace(topic, pace)
+    (:me, :review(statement, verdict)) => @review(statement, verdict)
     (:helper(name), :advise(need, wish)) => @advise(name, need, wish)
     (:me, :advise(_, _)) | (:helper(_), _) => {}
   }
+
+  current = @statements()
+  @reviews.retain(review => current.has(review.statement))
+}
+
+fn Form.review(edit self, statement: Statement, verdict: Verdict) {
+  if not @unreviewed().has(statement) { return }
+  @reviews.push(review_after(statement, verdict))
+  if verdict == :keep { return }
+
+  match statement {
+    :own(need, _) => @own.reopen(need)
+    :pace(topic, _) => @own.set_pace(topic, none)
+    // A helper's words stay theirs. The request shows the person's verdict beside them.
+    :advice(_) => {}
+  }
+}
+
+// Changing an answer leaves a statement that only says so, and that needs no review of its own.
+fn review_after(statement: Statement, verdict: Verdict) -> Review {
+  if verdict == :change and statement is :own(need, _) {
+    return Review { statement: :own(need, :open(:reopened)), verdict }
+  }
+
+  Review { statement, verdict }
 }
 
 fn Form.advise(edit self, helper: Str, need: Need, wish: Wish?) {

@@ -53,3 +53,55 @@ test "statements go topic by topic, whatever order they were answered in" {
   ]
   expect json.try_decode<Form>(json.encode(form))?.statements() == form.statements()
 }
+
+test "keeping an open answer doesn't make it firm" {
+  var form = Form()
+  say(edit form, :bags, [:help])
+  form.apply(:me, :review(:own(:bags, :open(:asked_once)), :keep))
+  expect form.unreviewed().is_empty()
+  expect form.own.standing(:bags) == :open(:asked_once)
+}
+
+test "changing a firm wish for help reopens it, and doesn't turn it into a refusal" {
+  var form = Form()
+  say(edit form, :bags, [:help, :help])
+  form.apply(:me, :review(:own(:bags, :firm(:help)), :change))
+  expect form.statements() == [:own(:bags, :open(:reopened))]
+  expect form.unreviewed().is_empty()
+}
+
+test "a statement has to be reviewed again after it's been reopened, even if it ends the same" {
+  var form = Form()
+  say(edit form, :bags, [:help, :help])
+  form.apply(:me, :review(:own(:bags, :firm(:help)), :keep))
+  form.apply(:me, :reopen(:bags))
+  say(edit form, :bags, [:help, :help])
+  expect form.unreviewed() == [:own(:bags, :firm(:help))]
+}
+
+test "a review of a statement that has since changed does nothing" {
+  var form = Form()
+  say(edit form, :bags, [:help, :help])
+  form.apply(:me, :review(:own(:bags, :open(:asked_once)), each(Verdict.keep, Verdict.change)))
+  expect form.unreviewed() == [:own(:bags, :firm(:help))]
+}
+
+test "a helper can't review, and their advice doesn't undo a review" {
+  var form = Form()
+  say(edit form, :bags, [:help, :help])
+  statement = Statement.own(:bags, :firm(:help))
+  form.apply(sam, :review(statement, :keep))
+  expect form.verdict(statement) is none
+  form.apply(:me, :review(statement, :keep))
+  form.apply(sam, :advise(:bags, :alone))
+  expect form.unreviewed() == [:advice(Advice { helper: "Sam", need: :bags, wish: :alone })]
+}
+
+test "advice that the person disagrees with stays, beside their verdict" {
+  var form = Form()
+  form.apply(sam, :advise(:bus, :help))
+  statement = form.statements()[0]
+  form.apply(:me, :review(statement, :change))
+  expect form.statements() == [statement]
+  expect form.verdict(statement) == :change
+}
