@@ -1,13 +1,9 @@
-import ./form
+// Each screen has its own file and its own address.
+import calls { CallError }
+import ./frame { Frame }
+import ./screens/home
 
-var name = ""
-
-live greeting = if @name.is_blank() { "Hello!" } else { "Hello, {@name.trim()}!" }
-
-view Page() {
-  <main class="flow narrow">
-    <h1>{@greeting}</h1>
-    <label>"Your name" <input value={edit @name}/></label>
-    <button disabled={@name.is_empty()} on.click={@name = ""}>"Clear"</button>
-  </main>
+view NotFound(_error: CallError) at else in Frame {
+  <title>"Not found"</title>
+  <h1>"This page is not here."</h1>
 }

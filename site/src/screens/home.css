@@ -1,0 +1,29 @@
+.lead { text-align: center; margin-block: 0.5rem 1.5rem; }
+.lead p { font-size: 1.3rem; color: var(--soft-ink); margin-top: 0.4rem; }
+
+.topics { display: grid; grid-template-columns: repeat(3, minmax(0, 1fr)); gap: 1.25rem; }
+
+.topic {
+  display: block;
+  overflow: hidden;
+  border: var(--edge);
+  border-radius: 1.4rem;
+  background: white;
+  color: inherit;
+  text-decoration: none;
+  box-shadow: var(--lift);
+  transition: translate 0.15s;
+}
+.topic:hover { translate: 0 -3px; }
+
+.cover { display: grid; justify-items: center; gap: 0.3rem; padding: 1.1rem; background: var(--tint); --symbol: 7rem; }
+.cover h2 { font-size: 1.9rem; }
+
+.topic ul { list-style: none; margin: 0; padding: 0.5rem 1rem; }
+.topic li { display: flex; align-items: center; gap: 0.7rem; padding-block: 0.3rem; --symbol: 2.7rem; }
+.need { font-size: 1.05rem; line-height: 1.2; }
+
+@media (max-width: 52rem) {
+  .topics { grid-template-columns: minmax(0, 1fr); }
+  .cover { display: flex; align-items: center; gap: 1rem; padding: 0.7rem 1rem; --symbol: 4.5rem; }
+}

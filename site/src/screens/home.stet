@@ -1,0 +1,32 @@
+// The first screen, where the person picks a topic.
+import ../frame { Frame }
+import ../needs { Topic }
+import ../symbols/subjects { NeedSymbol, TopicSymbol }
+
+pub view Home() at "/" in Frame {
+  <title>"My support request"</title>
+  <hgroup class="lead">
+    <h1>"What " <b>"help"</b> " do you want?"</h1>
+    <p>"Pick any picture. Take your time."</p>
+  </hgroup>
+  <div class="topics">
+    for topic in Topic.all { <TopicCard topic={topic}/> }
+  </div>
+}
+
+view TopicCard(topic: Topic) {
+  <a class="topic tint-{topic.name}" href="/topic/{topic.name}" aria-labelledby="name-{topic.name}">
+    <div class="cover">
+      <TopicSymbol topic={topic}/>
+      <h2 id="name-{topic.name}">{topic.label}</h2>
+    </div>
+    <ul>
+      for need in topic.needs() {
+        <li>
+          <NeedSymbol need={need}/>
+          <span class="need">{need.label}</span>
+        </li>
+      }
+    </ul>
+  </a>
+}
