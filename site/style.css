@@ -47,6 +47,9 @@ button, .button {
   font-weight: 700;
   white-space: normal;
 }
+.go { border-color: var(--me); background: var(--me); color: white; }
+.go:disabled { border-color: #c9c3b5; background: #ece6d8; color: #6b6659; opacity: 1; }
+.quiet { border-color: #8b9298; background: transparent; font-weight: 400; }
 button svg:not(.symbol), .button svg:not(.symbol) { width: 1.3em; height: 1.3em; flex: none; }
 
 /* Symbols. A box sets --symbol to size the ones inside it. */

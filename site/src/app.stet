@@ -2,6 +2,7 @@
 import calls { CallError }
 import ./frame { Frame }
 import ./screens/home
+import ./screens/topic
 
 view NotFound(_error: CallError) at else in Frame {
   <title>"Not found"</title>

@@ -1,0 +1,20 @@
+// Steps that the page tests share.
+import test_tabs { BrowserTab, css, open_tab }
+
+pub fn open_topic(label: Str) -> BrowserTab {
+  tab = open_tab("/")
+  tab.click(label)
+  tab
+}
+
+pub fn heading(tab: BrowserTab) -> Text { tab.texts(css("h1")).join("|") }
+
+pub fn choices(tab: BrowserTab) -> List<Text> { tab.texts(css(".choice")) }
+
+// Answers one question with each label in turn.
+pub fn answer(tab: BrowserTab, labels: [Str]) {
+  for label in labels {
+    tab.click(label)
+    if label != "Skip" { tab.click("Next") }
+  }
+}

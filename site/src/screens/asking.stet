@@ -1,0 +1,36 @@
+// One question about one need.
+import ../needs { Need }
+import ../questions { Question, Side }
+import ../stage { Choice, Choices, Heading, Moves, NotSure, Skip }
+import ../symbols/choices { ChoiceSymbol }
+import ../symbols/subjects { NeedSymbol }
+import ../wording { asking, choice_label }
+
+type Pick = nothing | side(Side) | not_sure
+
+// `on.answer` sends the side that was picked, or none for "Not sure".
+pub view AskAboutNeed(need: Need, question: Question, on.answer: Side?, on.skip) {
+  var pick = Pick.nothing
+  live tapped = if @pick is :side(side) { some(side) } else { none }
+
+  <Heading phrase={asking(need, question.way, chosen: @tapped.map(side => question.wish_at(side)))}>
+    <NeedSymbol need={need}/>
+  </Heading>
+  <Choices layout={question.layout}>
+    for side in Side.all {
+      wish = question.wish_at(side)
+      is_chosen = @tapped == side
+      <Choice
+        label={choice_label(question.way, wish)}
+        is_chosen={is_chosen}
+        on.choose={@pick = :side(side)}
+      >
+        <ChoiceSymbol need={need} way={question.way} wish={wish} is_chosen={is_chosen}/>
+      </Choice>
+    }
+  </Choices>
+  <Moves is_ready={@pick != :nothing} on.next={on.answer(@tapped)}>
+    <NotSure is_chosen={@pick == :not_sure} on.choose={@pick = :not_sure}/>
+    <Skip on.skip={on.skip()}/>
+  </Moves>
+}

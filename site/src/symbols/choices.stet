@@ -1,0 +1,77 @@
+// The drawings on the choices.
+import ../needs { Need }
+import ../questions { Way, Wish }
+import ./drawing { Bust, Drawing, Figure }
+import ./subjects { NeedSymbol }
+
+pub view ChoiceSymbol(need: Need, way: Way, wish: Wish, is_chosen: Bool) {
+  match way {
+    :yes_or_no => if wish == :help { <Tick/> } else { <Cross/> }
+    :pictures | :sentence => <WishSymbol wish={wish}/>
+    :sorting => <SortingBox need={need} wish={wish} is_filled={is_chosen}/>
+    :who => <Faces wish={wish}/>
+  }
+}
+
+pub view WishSymbol(wish: Wish) {
+  <Drawing>
+    if wish == :help {
+      <Figure x={33} y={112} shirt={:me} arms="M-12 -64l-11 26M12 -64l15 22"/>
+      <Figure x={87} y={112} shirt={:helper} arms="M-12 -64l-15 22M12 -64l11 26"/>
+    } else {
+      <Figure x={60} y={112} shirt={:me} arms="M-12 -64l-15 14 13 11M12 -64l15 14-13 11"/>
+    }
+  </Drawing>
+}
+
+pub view Faces(wish: Wish) {
+  <Drawing>
+    if wish == :help {
+      <Bust x={86} y={96} shirt={:helper} scale={1.2}/>
+      <Bust x={36} y={102} shirt={:me} scale={1.2}/>
+    } else {
+      <Bust x={60} y={106} shirt={:me} scale={1.45}/>
+    }
+  </Drawing>
+}
+
+// The need's picture drops into the box that's chosen.
+view SortingBox(need: Need, wish: Wish, is_filled: Bool) {
+  <span class="sorting-box">
+    if is_filled { <span class="sorted"><NeedSymbol need={need}/></span> }
+    <Drawing>
+      <path class="paint-wood" d="M12 46L2 32M108 46l10-14M12 46h96v68H12z"/>
+      if wish == :help {
+        <Bust x={78} y={106} shirt={:helper} scale={0.8}/>
+        <Bust x={42} y={106} shirt={:me} scale={0.8}/>
+      } else {
+        <Bust x={60} y={106} shirt={:me} scale={0.8}/>
+      }
+    </Drawing>
+  </span>
+}
+
+pub view Tick() {
+  <Drawing>
+    <circle class="paint-green" cx="60" cy="60" r="48"/>
+    <path class="paint-white" d="M30 63l10-10 12 12 29-29 10 10-39 39z"/>
+  </Drawing>
+}
+
+pub view Cross() {
+  <Drawing>
+    <circle class="paint-red" cx="60" cy="60" r="48"/>
+    <path
+      class="paint-white"
+      transform="rotate(45 60 60)"
+      d="M53 30h14v23h23v14H67v23H53V67H30V53h23z"
+    />
+  </Drawing>
+}
+
+pub view QuestionMark() {
+  <Drawing>
+    <circle class="paint-yellow" cx="60" cy="60" r="48"/>
+    <path stroke-width="10" d="M44 47q1-16 17-16t16 14q0 9-9 14t-8 12M60 88v1"/>
+  </Drawing>
+}
