@@ -31,6 +31,11 @@ h1, h2, h3, p { margin: 0; }
 .tint-calls { --tint: #d6e9fb; }
 .tint-outings { --tint: #ddf0cd; }
 
+.tone-firm { --tone: var(--me); --tint: var(--me-tint); }
+.tone-open { --tone: var(--open); --tint: var(--open-tint); }
+.tone-once { --tone: var(--soft-ink); --tint: #ebeae4; }
+.tone-helper { --tone: var(--helper); --tint: var(--helper-tint); }
+
 .frame { max-width: 68rem; margin-inline: auto; padding: 0 clamp(0.75rem, 3vw, 2rem) 1.5rem; }
 .bar { display: flex; align-items: center; gap: 0.5rem; padding-block: 0.75rem; }
 
@@ -51,6 +56,13 @@ button, .button {
 .go:disabled { border-color: #c9c3b5; background: #ece6d8; color: #6b6659; opacity: 1; }
 .quiet { border-color: #8b9298; background: transparent; font-weight: 400; }
 button svg:not(.symbol), .button svg:not(.symbol) { width: 1.3em; height: 1.3em; flex: none; }
+
+progress { display: block; width: 100%; height: 0.6rem; margin-bottom: 0.75rem; }
+
+.lines { display: grid; gap: 0.6rem; margin: 1rem 0; padding: 0; list-style: none; }
+
+.onward { display: flex; flex-wrap: wrap; justify-content: center; gap: 0.75rem; margin-top: 1.25rem; }
+.onward > * { min-width: min(100%, 16rem); min-height: 4rem; font-size: 1.35rem; }
 
 /* Symbols. A box sets --symbol to size the ones inside it. */
 .symbol {

@@ -10,6 +10,10 @@ const slips_allowed = 2
 
 pub type Prompt = about(Need, Question) | how_often(Topic)
 
+pub fn Prompt.need(self) -> Need? {
+  if self is :about(need, _) { need } else { none }
+}
+
 pub type Answers { inquiries: Map<Need, Inquiry>, paces: Map<Topic, Pace> }
 pub Answers is Json
 
@@ -55,6 +59,21 @@ pub fn Answers.prompts(self, topic: Topic) -> List<Prompt> {
 
   if @wants_help_with(topic) and not @paces.has(topic) { prompts.push(:how_often(topic)) }
   prompts
+}
+
+// How far along a topic is, from 0 to 100. A need is halfway after its first reply, and stays there
+// until nothing more is due, so that a conflict never looks like a step back.
+pub fn Answers.percent_done(self, topic: Topic) -> Int {
+  halves = topic.needs().sum(need => {
+    inquiry = @inquiry(need)
+    if inquiry.next_question(@opening(need)) is none {
+      2
+    } else {
+      min(inquiry.replies_that_count(), 1)
+    }
+  })
+
+  halves * 50 / topic.needs().size
 }
 
 pub fn Answers.add_reply(edit self, need: Need, reply: Reply) -> Bool {

@@ -11,6 +11,7 @@
   background: var(--tint);
   --symbol: clamp(5rem, min(19vh, 22vw), 10rem);
 }
+.heading.short { height: auto; padding-block: 0.7rem; --symbol: 4.5rem; }
 .heading h1 { outline: none; }
 
 .choices {

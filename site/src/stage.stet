@@ -7,8 +7,8 @@ import ./wording { Phrase }
 
 pub view Words(phrase: Phrase) { {phrase.before} <b>{phrase.bold}</b> {phrase.after} }
 
-pub view Heading(phrase: Phrase, children: view()) {
-  <div class="heading">
+pub view Heading(phrase: Phrase, is_short: Bool = false, children: view()) {
+  <div class="heading" class.short={is_short}>
     children()
     <h1 tabindex="-1" autofocus><Words phrase={phrase}/></h1>
   </div>

@@ -1,6 +1,7 @@
-// The words of the questions. Each is one short phrase with its key words in bold.
-import ./needs { Need }
+// The words of the questions and statements. Each is one short phrase with its key words in bold.
+import ./needs { Need, Pace, Topic }
 import ./questions { Way, Wish }
+import ./statements { Advice, Statement }
 
 pub data Phrase { before: Text = "", bold: Text, after: Text = "" }
 
@@ -31,6 +32,64 @@ pub table choice_label(way: Way, wish: Wish) -> Str {
   :sorting   | :alone => "Fine alone"
   :who       | :help  => "Me and a helper"
   :who       | :alone => "Just me"
+}
+
+pub fn asking_how_often(topic: Topic) -> Phrase {
+  Phrase { bold: "How often", after: " do you want help with {topic.name}?" }
+}
+
+pub fn stating(statement: Statement) -> Phrase {
+  match statement {
+    :own(need, :firm(:help)) => Phrase { before: "I want ", bold: "help {need.doing}", after: "." }
+    :own(need, :firm(:alone)) => Phrase {
+      before: "I want to ",
+      bold: "{need.verb} on my own",
+      after: ".",
+    }
+    :own(need, _) => Phrase { before: "Please ask me about ", bold: need.doing, after: "." }
+    :pace(topic, pace) => stating_pace(topic, pace)
+    :advice(advice) => stating_advice(advice)
+  }
+}
+
+fn stating_pace(topic: Topic, pace: Pace) -> Phrase {
+  if pace == :unsure {
+    return Phrase {
+      before: "I am ",
+      bold: "not sure how often",
+      after: " I want help with {topic.name}.",
+    }
+  }
+
+  Phrase { before: "Help with {topic.name}: ", bold: pace.label.lower_ascii(), after: "." }
+}
+
+fn stating_advice(advice: Advice) -> Phrase {
+  helper = if advice.helper.is_empty() { "A helper" } else { "My helper {advice.helper}" }
+  match advice.wish {
+    :help => Phrase {
+      before: "{helper} thinks I need ",
+      bold: "help {advice.need.doing}",
+      after: ".",
+    }
+    :alone => Phrase {
+      before: "{helper} thinks I can ",
+      bold: "{advice.need.verb} on my own",
+      after: ".",
+    }
+  }
+}
+
+// How much weight a reader should give to a statement.
+pub table footing(statement: Statement) -> Str {
+  :own(_, :firm(_))           => "Firm. I said this twice, in two ways."
+  :own(_, :open(:asked_once)) => "Not settled. I was asked only once."
+  :own(_, :open(:mixed))      => "Not settled. My answers did not match."
+  :own(_, :open(:unsure))     => "Not settled. I was not sure."
+  :own(_, :open(:reopened))   => "Not settled. I want to answer again."
+  :own(_, :not_asked)         => "Not answered yet."
+  :pace(_, _)                 => "Asked once. Not double-checked."
+  :advice(_)                  => "A helper's answer. Not mine."
 }
 
 test "no two ways share a question or a choice" {

@@ -1,10 +1,10 @@
-// One question about one need.
-import ../needs { Need }
+// The two kinds of question: about one need, and about how often.
+import ../needs { Need, Pace, Topic }
 import ../questions { Question, Side }
 import ../stage { Choice, Choices, Heading, Moves, NotSure, Skip }
-import ../symbols/choices { ChoiceSymbol }
-import ../symbols/subjects { NeedSymbol }
-import ../wording { asking, choice_label }
+import ../symbols/choices { ChoiceSymbol, PaceSymbol }
+import ../symbols/subjects { NeedSymbol, TopicSymbol }
+import ../wording { asking, asking_how_often, choice_label }
 
 type Pick = nothing | side(Side) | not_sure
 
@@ -31,6 +31,23 @@ pub view AskAboutNeed(need: Need, question: Question, on.answer: Side?, on.skip)
   </Choices>
   <Moves is_ready={@pick != :nothing} on.next={on.answer(@tapped)}>
     <NotSure is_chosen={@pick == :not_sure} on.choose={@pick = :not_sure}/>
+    <Skip on.skip={on.skip()}/>
+  </Moves>
+}
+
+pub view AskHowOften(topic: Topic, on.answer: Pace, on.skip) {
+  var pick: Pace? = none
+
+  <Heading phrase={asking_how_often(topic)}><TopicSymbol topic={topic}/></Heading>
+  <Choices layout={:across}>
+    for pace in Pace.all if pace != :unsure {
+      <Choice label={pace.label} is_chosen={@pick == pace} on.choose={@pick = pace}>
+        <PaceSymbol pace={pace}/>
+      </Choice>
+    }
+  </Choices>
+  <Moves is_ready={@pick is not none} on.next={if @pick is some(pace) { on.answer(pace) }}>
+    <NotSure is_chosen={@pick == :unsure} on.choose={@pick = :unsure}/>
     <Skip on.skip={on.skip()}/>
   </Moves>
 }

@@ -23,6 +23,10 @@
 .topic li { display: flex; align-items: center; gap: 0.7rem; padding-block: 0.3rem; --symbol: 2.7rem; }
 .need { font-size: 1.05rem; line-height: 1.2; }
 
+.mark { display: flex; flex: none; align-items: center; gap: 0.2rem; margin-inline-start: auto; padding: 0.2rem 0.55rem 0.2rem 0.3rem; border-radius: 0.7rem; font-size: 0.9rem; font-weight: 700; --symbol: 1.7rem; }
+.mark.firm { background: var(--me-tint); color: var(--me); }
+.mark.open { background: var(--open-tint); color: var(--open); }
+
 @media (max-width: 52rem) {
   .topics { grid-template-columns: minmax(0, 1fr); }
   .cover { display: flex; align-items: center; gap: 1rem; padding: 0.7rem 1rem; --symbol: 4.5rem; }

@@ -1,6 +1,9 @@
 // The first screen, where the person picks a topic.
 import ../frame { Frame }
+import ../inquiry { Standing }
 import ../needs { Topic }
+import ../saved
+import ../symbols/choices { QuestionMark, WishSymbol }
 import ../symbols/subjects { NeedSymbol, TopicSymbol }
 
 pub view Home() at "/" in Frame {
@@ -25,8 +28,21 @@ view TopicCard(topic: Topic) {
         <li>
           <NeedSymbol need={need}/>
           <span class="need">{need.label}</span>
+          <Mark standing={saved.form.own.standing(need)}/>
         </li>
       }
     </ul>
   </a>
+}
+
+// An open need shows no leaning, which could steer the reply to its recheck.
+view Mark(standing: Standing) {
+  match standing {
+    :not_asked => {}
+    :open(_) => <span class="mark open"><QuestionMark/>"Not settled"</span>
+    :firm(wish) => <span class="mark firm">
+      <WishSymbol wish={wish}/>
+      if wish == :help { "Help" } else { "On my own" }
+    </span>
+  }
 }

@@ -1,10 +1,16 @@
-// A topic's questions, one at a time.
-import ../answers { Prompt }
+// A topic's questions, one at a time, and then where they've left things.
+import icons { Icon }
+import ../form { Step }
 import ../frame { Frame }
+import ../lines { Line }
 import ../needs { Need, Topic }
 import ../questions { Reply }
 import ../saved
-import ./asking { AskAboutNeed }
+import ../stage { Heading }
+import ../statements { Statement }
+import ../symbols/subjects { TopicSymbol }
+import ../wording { Phrase }
+import ./asking { AskAboutNeed, AskHowOften }
 
 pub view TopicScreen(topic: Topic) at "/topic/{topic}" in Frame {
   <title>{topic.label}</title>
@@ -12,19 +18,66 @@ pub view TopicScreen(topic: Topic) at "/topic/{topic}" in Frame {
 }
 
 view Questions(topic: Topic) {
-  // A skipped question isn't an answer. It comes back at the next visit.
-  var skipped: List<Prompt> = []
-  live next = saved.form.own.prompts(topic).first_where(prompt => not @skipped.has(prompt))
+  // A skipped question isn't an answer, and comes back at the next visit. None is "How often".
+  var skipped: List<Need?> = []
+  live next = saved.form.own.prompts(topic).first_where(prompt => not @skipped.has(prompt.need()))
 
-  if @next is some(:about(need, question)) {
-    <AskAboutNeed
-      key={(need, question)}
-      need={need}
-      question={question}
-      on.answer={saved.apply(:me, :reply(need, Reply { question, tapped: value, at: Clock.now() }))}
-      on.skip={@skipped.push(:about(need, question))}
-    />
-  } else {
-    <h1>"That is all for now."</h1>
+  // A question that's still due only has to be shown again. One that's over has to be reopened.
+  fn ask_again(need: Need?) {
+    @skipped.retain(other => other != need)
+    if saved.form.own.prompts(topic).any(prompt => prompt.need() == need) { return }
+    saved.apply(:me, if need is some(it) { Step.reopen(it) } else { Step.set_pace(topic, none) })
   }
+
+  if @next is some(prompt) {
+    <progress aria-label="Progress" max="100" value={saved.form.own.percent_done(topic)}></progress>
+    match prompt {
+      :about(need, question) => <AskAboutNeed
+        key={(need, question)}
+        need={need}
+        question={question}
+        on.answer={saved.apply(:me, :reply(need, Reply {
+          question,
+          tapped: value,
+          at: Clock.now(),
+        }))}
+        on.skip={@skipped.push(need)}
+      />
+      :how_often(_) => <AskHowOften
+        topic={topic}
+        on.answer={saved.apply(:me, :set_pace(topic, value))}
+        on.skip={@skipped.push(none)}
+      />
+    }
+  } else {
+    <Summary topic={topic} on.ask_again={ask_again(value)}/>
+  }
+}
+
+view Summary(topic: Topic, on.ask_again: Need?) {
+  <Heading phrase={Phrase { bold: topic.label, after: ". Thank you." }} is_short={true}>
+    <TopicSymbol topic={topic}/>
+  </Heading>
+  <ul class="lines">
+    for need in topic.needs() {
+      <Line statement={Statement.own(need, saved.form.own.standing(need))}>
+        <AskAgain about={need.doing} on.press={on.ask_again(need)}/>
+      </Line>
+    }
+    if saved.form.own.pace(topic) is some(pace) {
+      <Line statement={Statement.pace(topic, pace)}>
+        <AskAgain about="how often" on.press={on.ask_again(none)}/>
+      </Line>
+    }
+  </ul>
+  <div class="onward">
+    <a class="button go" href="/">"Go on" <Icon name={icons.arrow_right}/></a>
+  </div>
+}
+
+view AskAgain(about: Str, on.press) {
+  <button class="quiet" aria-label="Ask again about {about}" on.click={on.press()}>
+    <Icon name={icons.rotate_ccw}/>
+    "Ask again"
+  </button>
 }

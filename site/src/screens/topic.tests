@@ -1,5 +1,5 @@
 import test_tabs { css, open_tab }
-import ../helpers { answer, choices, heading, open_topic }
+import ../helpers { answer, choices, footings, heading, open_topic, statements }
 
 with test_tabs
 
@@ -53,4 +53,62 @@ test "a pick doesn't carry over when another tab answers the same question" {
   answer(open_topic("Shopping"), ["Yes"])
   expect heading(tab) == "Do you want help carrying bags?"
   expect tab.is_disabled("Next")
+}
+
+test "the summary tells firm answers from mixed ones, and the first screen marks them" {
+  tab = open_topic("Shopping")
+  answer(tab, ["Yes", "No", "Yes", "With a helper", "On my own", "On my own", "Skip"])
+  expect heading(tab) == "How often do you want help with shopping?"
+  expect choices(tab) == ["Once a week", "Some days", "Every day"]
+  expect tab.count(css(".choice circle.paint-helper")) == 1 + 3 + 7
+  answer(tab, ["Some days"])
+  expect statements(tab) == [
+    "I want help buying food.",
+    "I want to carry bags on my own.",
+    "Please ask me about paying.",
+    "Help with shopping: some days.",
+  ]
+  expect footings(tab) == [
+    "Firm. I said this twice, in two ways.",
+    "Firm. I said this twice, in two ways.",
+    "Not settled. My answers did not match.",
+    "Asked once. Not double-checked.",
+  ]
+  tab.click("Go on")
+  expect tab.texts(css(".mark")) == ["Help", "On my own", "Not settled"]
+}
+
+test "progress rises with each reply, and a conflict doesn't set it back" {
+  tab = open_topic("Calls")
+  var seen = List<Text>()
+  for label in ["Yes", "Yes", "Yes", "With a helper", "On my own", "With a helper"] {
+    answer(tab, [label])
+    seen.push(tab.value(css("progress")))
+  }
+
+  expect seen == ["16", "33", "50", "66", "66", "83"]
+}
+
+test "asking again reopens a firm answer, but carries on with one that was only skipped" {
+  tab = open_topic("Outings")
+  answer(tab, ["No", "No", "Skip", "On my own", "Skip"])
+  tab.click("Ask again about going for a walk")
+  expect heading(tab) == "Going for a walk. Which do you want?"
+  answer(tab, ["On my own"])
+  tab.click("Ask again about taking the bus")
+  answer(tab, ["with help", "Skip"])
+  expect footings(tab) == [
+    "Not settled. I was asked only once.",
+    "Firm. I said this twice, in two ways.",
+    "Not answered yet.",
+  ]
+}
+
+test "how often can be asked again" {
+  tab = open_topic("Calls")
+  answer(tab, ["Yes", "Skip", "Skip", "With a helper", "Not sure"])
+  expect statements(tab)[3] == "I am not sure how often I want help with calls."
+  tab.click("Ask again about how often")
+  answer(tab, ["Every day"])
+  expect statements(tab)[3] == "Help with calls: every day."
 }

@@ -1,5 +1,5 @@
 // The drawings on the choices.
-import ../needs { Need }
+import ../needs { Need, Pace }
 import ../questions { Way, Wish }
 import ./drawing { Bust, Drawing, Figure }
 import ./subjects { NeedSymbol }
@@ -49,6 +49,29 @@ view SortingBox(need: Need, wish: Wish, is_filled: Bool) {
       }
     </Drawing>
   </span>
+}
+
+pub view PaceSymbol(pace: Pace) {
+  if pace == :unsure { <QuestionMark/> } else { <Week pace={pace}/> }
+}
+
+// A calendar of seven days, with those that have help filled in.
+view Week(pace: Pace) {
+  <Drawing>
+    <rect class="paint-white" x="6" y="20" width="108" height="86" rx="9"/>
+    <path class="paint-red" d="M6 42V29q0-9 9-9h90q9 0 9 9v13z"/>
+    <path d="M32 12v16M88 12v16"/>
+    for day in 0..7 {
+      has_help = pace == :daily or day == 0 or (pace == :some_days and day is 2 | 5)
+      <circle
+        class="fine"
+        class.paint-helper={has_help}
+        cx={24 + day % 4 * 24}
+        cy={61 + day / 4 * 26}
+        r="9"
+      />
+    }
+  </Drawing>
 }
 
 pub view Tick() {
