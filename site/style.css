@@ -37,7 +37,6 @@ h1, h2, h3, p { margin: 0; }
 .tone-helper { --tone: var(--helper); --tint: var(--helper-tint); }
 
 .frame { max-width: 68rem; margin-inline: auto; padding: 0 clamp(0.75rem, 3vw, 2rem) 1.5rem; }
-.bar { display: flex; align-items: center; gap: 0.5rem; padding-block: 0.75rem; }
 
 button, .button {
   height: auto;
@@ -56,6 +55,9 @@ button, .button {
 .go:disabled { border-color: #c9c3b5; background: #ece6d8; color: #6b6659; opacity: 1; }
 .quiet { border-color: #8b9298; background: transparent; font-weight: 400; }
 button svg:not(.symbol), .button svg:not(.symbol) { width: 1.3em; height: 1.3em; flex: none; }
+
+.name-field { display: flex; flex: 0 1 28rem; align-items: center; gap: 0.75rem; font-size: 1.15rem; white-space: nowrap; }
+.name-field input { flex: 1; min-width: 0; height: 3.2rem; border: 2px solid var(--ink); background: white; font-size: 1.25rem; }
 
 progress { display: block; width: 100%; height: 0.6rem; margin-bottom: 0.75rem; }
 

@@ -3,6 +3,7 @@ import calls { CallError }
 import ./frame { Frame }
 import ./screens/home
 import ./screens/topic
+import ./screens/who
 
 view NotFound(_error: CallError) at else in Frame {
   <title>"Not found"</title>

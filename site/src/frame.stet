@@ -1,11 +1,34 @@
 // What's around every screen.
 import icons { Icon }
+import ./form { Answerer }
+import ./sitting
+import ./symbols/choices { Portrait }
 
 pub view Frame(children: view()) {
   <div class="frame light">
     <header class="bar">
-      <a class="button" href="/"><Icon name={icons.house}/>"Home"</a>
+      <a class="button home" href="/"><Icon name={icons.house}/><span>"Home"</span></a>
+      if sitting.answerer is some(answerer) { <Badge answerer={answerer}/> }
     </header>
     <main>children()</main>
   </div>
+}
+
+// Always shows whose answers are being taken, and is the way to hand over.
+view Badge(answerer: Answerer) {
+  label = match answerer {
+    :me => "Me"
+    :helper("") => "Helper"
+    :helper(name) => "Helper: {name}"
+  }
+
+  <a
+    class="button who"
+    class.helper={answerer != :me}
+    href="/who"
+    aria-label="{label}. Change who is answering"
+  >
+    <Portrait shirt={if answerer == :me { :me } else { :helper }}/>
+    <span>{label}</span>
+  </a>
 }

@@ -4,8 +4,18 @@ import test_tabs { BrowserTab, css, open_tab }
 pub fn open_topic(label: Str) -> BrowserTab {
   tab = open_tab("/")
   tab.click(label)
+  answer(tab, ["Me"])
   tab
 }
+
+// Begins a helper's sitting, from the screen that asks who is answering.
+pub fn be_helper(tab: BrowserTab, name: Str) {
+  tab.click("A helper")
+  tab.type("Helper's name", name)
+  tab.click("Next")
+}
+
+pub fn hand_over(tab: BrowserTab) { tab.click(css(".who")) }
 
 pub fn heading(tab: BrowserTab) -> Text { tab.texts(css("h1")).join("|") }
 

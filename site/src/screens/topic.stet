@@ -6,15 +6,22 @@ import ../lines { Line }
 import ../needs { Need, Topic }
 import ../questions { Reply }
 import ../saved
+import ../sitting
 import ../stage { Heading }
 import ../statements { Statement }
 import ../symbols/subjects { TopicSymbol }
 import ../wording { Phrase }
+import ./advising { Advising }
 import ./asking { AskAboutNeed, AskHowOften }
+import ./who { AskWho }
 
 pub view TopicScreen(topic: Topic) at "/topic/{topic}" in Frame {
   <title>{topic.label}</title>
-  <div class="tint-{topic.name}"><Questions topic={topic}/></div>
+  match sitting.answerer {
+    none => <AskWho/>
+    some(:me) => <div class="tint-{topic.name}"><Questions topic={topic}/></div>
+    some(:helper(name)) => <Advising topic={topic} helper={name}/>
+  }
 }
 
 view Questions(topic: Topic) {
@@ -26,7 +33,7 @@ view Questions(topic: Topic) {
   fn ask_again(need: Need?) {
     @skipped.retain(other => other != need)
     if saved.form.own.prompts(topic).any(prompt => prompt.need() == need) { return }
-    saved.apply(:me, if need is some(it) { Step.reopen(it) } else { Step.set_pace(topic, none) })
+    sitting.take_step(if need is some(it) { Step.reopen(it) } else { Step.set_pace(topic, none) })
   }
 
   if @next is some(prompt) {
@@ -36,7 +43,7 @@ view Questions(topic: Topic) {
         key={(need, question)}
         need={need}
         question={question}
-        on.answer={saved.apply(:me, :reply(need, Reply {
+        on.answer={sitting.take_step(:reply(need, Reply {
           question,
           tapped: value,
           at: Clock.now(),
@@ -45,7 +52,7 @@ view Questions(topic: Topic) {
       />
       :how_often(_) => <AskHowOften
         topic={topic}
-        on.answer={saved.apply(:me, :set_pace(topic, value))}
+        on.answer={sitting.take_step(:set_pace(topic, value))}
         on.skip={@skipped.push(none)}
       />
     }

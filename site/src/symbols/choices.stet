@@ -1,7 +1,7 @@
 // The drawings on the choices.
 import ../needs { Need, Pace }
 import ../questions { Way, Wish }
-import ./drawing { Bust, Drawing, Figure }
+import ./drawing { Bust, Drawing, Figure, Shirt }
 import ./subjects { NeedSymbol }
 
 pub view ChoiceSymbol(need: Need, way: Way, wish: Wish, is_chosen: Bool) {
@@ -9,7 +9,7 @@ pub view ChoiceSymbol(need: Need, way: Way, wish: Wish, is_chosen: Bool) {
     :yes_or_no => if wish == :help { <Tick/> } else { <Cross/> }
     :pictures | :sentence => <WishSymbol wish={wish}/>
     :sorting => <SortingBox need={need} wish={wish} is_filled={is_chosen}/>
-    :who => <Faces wish={wish}/>
+    :who => if wish == :help { <Together/> } else { <Portrait shirt={:me}/> }
   }
 }
 
@@ -24,14 +24,14 @@ pub view WishSymbol(wish: Wish) {
   </Drawing>
 }
 
-pub view Faces(wish: Wish) {
+pub view Portrait(shirt: Shirt) {
+  <Drawing><Bust x={60} y={106} shirt={shirt} scale={1.55}/></Drawing>
+}
+
+pub view Together() {
   <Drawing>
-    if wish == :help {
-      <Bust x={86} y={96} shirt={:helper} scale={1.2}/>
-      <Bust x={36} y={102} shirt={:me} scale={1.2}/>
-    } else {
-      <Bust x={60} y={106} shirt={:me} scale={1.45}/>
-    }
+    <Bust x={86} y={96} shirt={:helper} scale={1.2}/>
+    <Bust x={36} y={102} shirt={:me} scale={1.2}/>
   </Drawing>
 }
 

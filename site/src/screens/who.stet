@@ -1,0 +1,42 @@
+// Asks who is answering.
+import router
+import ../frame { Frame }
+import ../sitting
+import ../stage { Choice, Choices, Heading, Moves }
+import ../symbols/choices { Portrait, Together }
+import ../wording { Phrase }
+
+type Role = me | helper
+
+pub view WhoScreen() at "/who" in Frame {
+  <title>"Who is answering?"</title>
+  <AskWho on.done={router.return_to("/")}/>
+}
+
+pub view AskWho(on.done) {
+  var role: Role? = none
+  var helper_name = ""
+
+  fn begin() {
+    if @role == :helper { sitting.begin_as_helper(@helper_name) } else { sitting.begin_as_me() }
+    on.done()
+  }
+
+  <Heading phrase={Phrase { bold: "Who", after: " is answering?" }}><Together/></Heading>
+  <Choices layout={:across}>
+    <Choice label="Me" is_chosen={@role == :me} on.choose={@role = :me}>
+      <Portrait shirt={:me}/>
+    </Choice>
+    <Choice label="A helper" is_chosen={@role == :helper} on.choose={@role = :helper}>
+      <Portrait shirt={:helper}/>
+    </Choice>
+  </Choices>
+  <Moves is_ready={@role is not none} on.next={begin()}>
+    if @role == :helper {
+      <label class="name-field">
+        "Helper's name"
+        <input maxlength="30" value={edit @helper_name} on.keydown.enter={begin()}/>
+      </label>
+    }
+  </Moves>
+}

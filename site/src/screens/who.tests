@@ -1,0 +1,53 @@
+import test_tabs { css, open_tab, wait }
+import ../helpers { answer, be_helper, hand_over, heading, open_topic }
+
+with test_tabs
+
+test "a new sitting asks who is answering, and then carries on where the last one stopped" {
+  tab = open_topic("Calls")
+  answer(tab, ["Yes"])
+  tab.reload()
+  expect heading(tab) == "Who is answering?"
+  expect tab.is_disabled("Next")
+  answer(tab, ["Me"])
+  expect heading(tab) == "Do you want help calling family?"
+}
+
+test "half an hour with no answer ends the sitting" {
+  tab = open_topic("Calls")
+  wait(29m)
+  answer(tab, ["Yes"])
+  wait(29m)
+  expect heading(tab) == "Do you want help calling family?"
+  wait(2m)
+  expect heading(tab) == "Who is answering?"
+}
+
+test "a helper's answers leave the person's questions unanswered" {
+  tab = open_tab("/topic/shopping")
+  be_helper(tab, "Sam")
+  expect tab.texts(css(".who")) == ["Helper: Sam"]
+  tab.click("Buying food: Needs help")
+  hand_over(tab)
+  answer(tab, ["Me"])
+  expect tab.texts(css(".who")) == ["Me"]
+  tab.visit("/")
+  expect tab.count(css(".mark")) == 0
+  expect heading(open_topic("Shopping")) == "Do you want help buying food?"
+}
+
+test "a helper who comes back finds their own answers, and another helper doesn't" {
+  tab = open_tab("/topic/outings")
+  be_helper(tab, "Sam")
+  tab.click("Taking the bus: Needs help")
+  tab.click("Going for a walk: Needs help")
+  tab.click("Going for a walk: No answer")
+  tab.click("Visiting friends: Manages alone")
+  tab.reload()
+  be_helper(tab, " sam ")
+  expect tab.texts(css("main [aria-pressed=true]")) == ["Needs help", "No answer", "Manages alone"]
+  tab.reload()
+  be_helper(tab, "")
+  expect tab.texts(css(".who")) == ["Helper"]
+  expect tab.texts(css("main [aria-pressed=true]")) == ["No answer", "No answer", "No answer"]
+}
