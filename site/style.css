@@ -64,7 +64,7 @@ progress { display: block; width: 100%; height: 0.6rem; margin-bottom: 0.75rem; 
 .lines { display: grid; gap: 0.6rem; margin: 1rem 0; padding: 0; list-style: none; }
 
 .onward { display: flex; flex-wrap: wrap; justify-content: center; gap: 0.75rem; margin-top: 1.25rem; }
-.onward > * { min-width: min(100%, 16rem); min-height: 4rem; font-size: 1.35rem; }
+.onward > * { min-width: min(100%, 16rem); min-height: 4rem; font-size: 1.35rem; --symbol: 2.4rem; }
 
 /* Symbols. A box sets --symbol to size the ones inside it. */
 .symbol {

@@ -61,6 +61,11 @@ pub fn Answers.prompts(self, topic: Topic) -> List<Prompt> {
   prompts
 }
 
+// Whether a topic has been begun, and still has a question that's due.
+pub fn Answers.is_unfinished(self, topic: Topic) -> Bool {
+  topic.needs().any(need => @standing(need) != :not_asked) and not @prompts(topic).is_empty()
+}
+
 // How far along a topic is, from 0 to 100. A need is halfway after its first reply, and stays there
 // until nothing more is due, so that a conflict never looks like a step back.
 pub fn Answers.percent_done(self, topic: Topic) -> Int {

@@ -2,6 +2,7 @@
 import calls { CallError }
 import ./frame { Frame }
 import ./screens/home
+import ./screens/review
 import ./screens/topic
 import ./screens/who
 

@@ -15,6 +15,7 @@ pub type Step =
   | reopen(Need)
   | set_pace(Topic, Pace?)
   | review(Statement, Verdict)
+  | restart_review
   | advise(Need, Wish?)
 
 // A review is of one exact statement, so it says nothing about whatever replaces that statement.
@@ -97,6 +98,7 @@ pub fn Form.apply(edit self, by: Answerer, step: Step) {
     (:me, :reopen(need)) => @own.reopen(need)
     (:me, :set_pace(topic, pace)) => @own.set_pace(topic, pace)
     (:me, :review(statement, verdict)) => @review(statement, verdict)
+    (:me, :restart_review) => @reviews.clear()
     (:helper(name), :advise(need, wish)) => @advise(name, need, wish)
     (:me, :advise(_, _)) | (:helper(_), _) => {}
   }

@@ -32,3 +32,17 @@ pub fn answer(tab: BrowserTab, labels: [Str]) {
     if label != "Skip" { tab.click("Next") }
   }
 }
+
+// Leaves the first screen open on a form with one statement of each kind, and with "Me" answering.
+pub fn open_filled_form() -> BrowserTab {
+  tab = open_tab("/topic/shopping")
+  be_helper(tab, "Sam")
+  tab.click("Carrying bags: Needs help")
+  hand_over(tab)
+  answer(tab, ["Me"])
+  tab.click("Shopping")
+  answer(tab, ["Yes", "No", "Yes", "With a helper", "On my own", "On my own"])
+  answer(tab, ["with help", "Fine alone", "Once a week"])
+  tab.click("Go on")
+  tab
+}

@@ -3,7 +3,7 @@ import ../frame { Frame }
 import ../inquiry { Standing }
 import ../needs { Topic }
 import ../saved
-import ../symbols/choices { QuestionMark, WishSymbol }
+import ../symbols/choices { Letter, QuestionMark, WishSymbol }
 import ../symbols/subjects { NeedSymbol, TopicSymbol }
 
 pub view Home() at "/" in Frame {
@@ -14,6 +14,18 @@ pub view Home() at "/" in Frame {
   </hgroup>
   <div class="topics">
     for topic in Topic.all { <TopicCard topic={topic}/> }
+  </div>
+  if not saved.form.statements().is_empty() { <Onward/> }
+}
+
+view Onward() {
+  live left = saved.form.unreviewed().size
+
+  <div class="onward">
+    <a class="button" class.go={@left > 0} href="/review">
+      <Letter/>
+      "Check my request"
+    </a>
   </div>
 }
 

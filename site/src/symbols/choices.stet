@@ -98,3 +98,24 @@ pub view QuestionMark() {
     <path stroke-width="10" d="M44 47q1-16 17-16t16 14q0 9-9 14t-8 12M60 88v1"/>
   </Drawing>
 }
+
+pub view TurnBack() {
+  <Drawing>
+    <circle class="paint-sky" cx="60" cy="60" r="48"/>
+    <path
+      class="paint-white"
+      d="M28 50l24-20v13h14a22 22 0 0 1 0 44H48V74h18a9 9 0 0 0 0-18H52v14z"
+    />
+  </Drawing>
+}
+
+pub view Letter() {
+  <Drawing>
+    <path class="paint-white" d="M22 8h56l20 20v84H22z"/>
+    <path class="paint-sky" d="M78 8v20h20z"/>
+    for y in [46, 68, 90] {
+      <circle class="paint-me fine" cx="39" cy={y} r="6"/>
+      <path d="M53 {y}h31"/>
+    }
+  </Drawing>
+}

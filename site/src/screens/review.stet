@@ -1,0 +1,122 @@
+// The person goes through their request, one statement at a time.
+import icons { Icon }
+import ../form { Verdict }
+import ../frame { Frame }
+import ../lines { StatementSymbols, tone }
+import ../needs { Topic }
+import ../saved
+import ../sitting
+import ../stage { Choice, Choices, Heading, Moves, Skip, Words }
+import ../statements { Statement }
+import ../symbols/choices { Cross, Letter, Portrait, Tick, TurnBack }
+import ../wording { Phrase, footing, stating }
+import ./who { AskWho }
+
+pub view ReviewScreen() at "/review" in Frame {
+  <title>"Check my request"</title>
+  if saved.form.statements().is_empty() {
+    <NothingYet/>
+  } else {
+    match sitting.answerer {
+      none => <AskWho/>
+      some(:me) => <Review/>
+      some(:helper(_)) => <NotForHelpers/>
+    }
+  }
+}
+
+view Review() {
+  var skipped: List<Statement> = []
+  live statements = saved.form.statements()
+  live next = saved.form.unreviewed().first_where(statement => not @skipped.has(statement))
+
+  if @next is some(statement) and @statements.find(statement) is some(index) {
+    <ReviewOne
+      key={statement}
+      statement={statement}
+      number={index + 1}
+      total={@statements.size}
+      on.verdict={sitting.take_step(:review(statement, value))}
+      on.skip={@skipped.push(statement)}
+    />
+  } else {
+    <Finished on.resume={@skipped.clear()} on.restart={sitting.take_step(:restart_review)}/>
+  }
+}
+
+table verdict_label(statement: Statement, verdict: Verdict) -> Str {
+  :advice(_) | :keep   => "I agree"
+  :advice(_) | :change => "I disagree"
+  _          | :keep   => "Keep it"
+  _          | :change => "Change it"
+}
+
+view ReviewOne(statement: Statement, number: Int, total: Int, on.verdict: Verdict, on.skip) {
+  var pick: Verdict? = none
+
+  // The choices swap sides each time, so that tapping one spot doesn't wave everything through.
+  live verdicts = if number % 2 == 1 { [Verdict.keep, :change] } else { [Verdict.change, :keep] }
+
+  <div class="statement {tone(statement)}">
+    <StatementSymbols statement={statement}/>
+    <div>
+      <p class="count">"{number} of {total}"</p>
+      <h1 tabindex="-1" autofocus><Words phrase={stating(statement)}/></h1>
+      <p class="footing">{footing(statement)}</p>
+    </div>
+  </div>
+  <Choices layout={:across}>
+    for verdict in @verdicts {
+      <Choice
+        label={verdict_label(statement, verdict)}
+        is_chosen={@pick == verdict}
+        on.choose={@pick = verdict}
+      >
+        if verdict == :keep {
+          <Tick/>
+        } else if statement is :advice(_) {
+          <Cross/>
+        } else {
+          <TurnBack/>
+        }
+      </Choice>
+    }
+  </Choices>
+  <Moves is_ready={@pick is not none} on.next={if @pick is some(verdict) { on.verdict(verdict) }}>
+    <Skip on.skip={on.skip()}/>
+  </Moves>
+}
+
+view Finished(on.resume, on.restart) {
+  live left = saved.form.unreviewed().size
+  live unfinished = Topic.all.filter(topic => saved.form.own.is_unfinished(topic))
+
+  if @left == 0 {
+    <Heading phrase={Phrase { before: "You ", bold: "checked", after: " it all. Thank you." }}>
+      <Letter/>
+    </Heading>
+  } else {
+    <Heading phrase={Phrase { bold: "{@left} left", after: " to check." }}><Letter/></Heading>
+  }
+  <div class="onward">
+    for topic in @unfinished {
+      <a class="button" href="/topic/{topic.name}">"More questions: {topic.label}"</a>
+    }
+    <button class="quiet" on.click={if @left == 0 { on.restart() } else { on.resume() }}>
+      <Icon name={icons.rotate_ccw}/>
+      if @left == 0 { "Check again" } else { "Check the rest" }
+    </button>
+  </div>
+}
+
+view NothingYet() {
+  <Heading phrase={Phrase { bold: "Nothing", after: " to check yet." }}><Letter/></Heading>
+  <div class="onward"><a class="button go" href="/">"Pick a picture"</a></div>
+}
+
+view NotForHelpers() {
+  <Heading phrase={Phrase { before: "A helper ", bold: "cannot check", after: " the request." }}>
+    <Portrait shirt={:helper}/>
+  </Heading>
+  <div class="onward"><button class="go" on.click={sitting.end()}>"Hand over"</button></div>
+}

@@ -1,0 +1,66 @@
+import test_tabs { css, open_tab }
+import ../helpers { answer, be_helper, choices, footings, hand_over, heading, open_filled_form }
+
+with test_tabs
+
+test "each statement is shown alone, and the choices swap sides" {
+  tab = open_filled_form()
+  tab.click("Check my request")
+  var seen = List<Text>()
+  for label in ["Keep it", "Keep it", "Keep it", "Keep it", "I agree"] {
+    seen.push("{tab.texts(css(".count"))[0]}: {heading(tab)} {choices(tab).join(", ")}")
+    answer(tab, [label])
+  }
+
+  expect seen == [
+    "1 of 5: I want help buying food. Keep it, Change it",
+    "2 of 5: I want to carry bags on my own. Change it, Keep it",
+    "3 of 5: Please ask me about paying. Keep it, Change it",
+    "4 of 5: Help with shopping: once a week. Change it, Keep it",
+    "5 of 5: My helper Sam thinks I need help carrying bags. I agree, I disagree",
+  ]
+  expect heading(tab) == "You checked it all. Thank you."
+  expect not tab.is_visible("More questions: Shopping")
+  tab.click("Check again")
+  expect heading(tab) == "I want help buying food."
+}
+
+test "a statement that's changed is asked about again in a new style, and then reviewed again" {
+  tab = open_filled_form()
+  tab.click("Check my request")
+  answer(tab, ["Keep it", "Change it", "Keep it", "Keep it", "I agree"])
+  tab.click("More questions: Shopping")
+  expect heading(tab) == "I want to carry bags …"
+  answer(tab, ["with help", "Help, please"])
+  tab.click("Go on")
+  tab.click("Check my request")
+  expect heading(tab) == "I want help carrying bags."
+  expect footings(tab) == ["Firm. I said this twice, in two ways."]
+}
+
+test "skipped statements are counted, and a review carries on in the next sitting" {
+  tab = open_filled_form()
+  tab.click("Check my request")
+  answer(tab, ["Keep it", "Skip", "Keep it", "Skip", "I agree"])
+  expect heading(tab) == "2 left to check."
+  tab.click("Check the rest")
+  answer(tab, ["Keep it"])
+  tab.reload()
+  answer(tab, ["Me"])
+  expect heading(tab) == "Help with shopping: once a week."
+}
+
+test "a helper has to hand over before the review" {
+  tab = open_filled_form()
+  hand_over(tab)
+  be_helper(tab, "Sam")
+  tab.click("Check my request")
+  expect heading(tab) == "A helper cannot check the request."
+  tab.click("Hand over")
+  answer(tab, ["Me"])
+  expect heading(tab) == "I want help buying food."
+}
+
+test "an empty form has nothing to check" {
+  expect heading(open_tab("/review")) == "Nothing to check yet."
+}
