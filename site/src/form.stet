@@ -43,6 +43,9 @@ pub fn Form.statements(self) -> List<Statement> {
   }
 
   claim every advice in @advice { result.has(:advice(advice)) }
+  claim every need: Need {
+    @own.standing(need) == :not_asked or result.has(:own(need, @own.standing(need)))
+  }
 
   Topic.all.flat_map(topic => own_statements(@own, topic)) + @advice.map(it => Statement.advice(it))
 }

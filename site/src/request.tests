@@ -1,0 +1,75 @@
+import ./form { Answerer }
+import ./needs { Topic }
+import ./questions { Question, Side, opposite }
+
+fn answer_topic(edit form: Form, topic: Topic, choose: fn(Need, Question) -> Side?) {
+  while form.own.prompts(topic).first() is some(:about(need, question)) {
+    form.apply(:me, :reply(need, Reply {
+      question,
+      tapped: choose(need, question),
+      at: Clock.now(),
+    }))
+  }
+}
+
+test "the text has each statement in its part, with its footing" {
+  var form = Form()
+  answer_topic(edit form, :calls, (need, question) => {
+    if need == :ringing { return none }
+    says_help = need == :doctor or question.way == :yes_or_no
+    if says_help { question.help_side } else { opposite(question.help_side) }
+  })
+
+  form.apply(:me, :set_pace(:calls, :weekly))
+  form.apply(Answerer.helper("Sam"), :advise(:family, :help))
+  form.apply(Answerer.helper(""), :advise(:doctor, :help))
+  for statement in form.statements()[..4] { form.apply(:me, :review(statement, :keep)) }
+  form.apply(:me, :review(form.statements()[4], :change))
+
+  expect as_text(form, " Ada ") == """
+    Support request from Ada
+    Made with a form for people with aphasia, who may say yes when they mean no.
+    Draft. I have checked 5 of 6 statements.
+
+    Help I want. These answers are firm.
+    - I want help calling the doctor. (Firm. I said this twice, in two ways.)
+
+    What I want to do on my own. These answers are firm.
+    - I want to call family on my own. (Firm. I said this twice, in two ways. Some earlier answers were different.)
+
+    Not settled. None of these is a no. Please talk with me about them.
+    - Please ask me about answering the phone. (Not settled. I was not sure.)
+
+    How often. Use these as a starting point.
+    - Help with calls: once a week. (Asked once. Not double-checked.)
+
+    What helpers think. These are not my own answers.
+    - My helper Sam thinks I need help calling family. (A helper's answer. Not mine. My own firm answer is different. I tapped “I disagree”, but was asked only once.)
+    - A helper thinks I need help calling the doctor. (A helper's answer. Not mine. I have not checked this yet.)
+
+    Notes from the form
+    - Not answered yet, which is not a no: buying food, carrying bags, paying, taking the bus, going for a walk, visiting friends.
+    - A yes or a no did not match the picture chosen next, for 1 need. Please check a yes or a no in a second way.
+    """
+}
+
+test "tapping one spot throughout leaves all nine needs open, and the reader is told" {
+  (across, down) = (each(Side.first, Side.second), each(Side.first, Side.second))
+  var form = Form()
+  for topic in Topic.all {
+    answer_topic(edit form, topic, (_, question) => if question.layout == :across {
+      across
+    } else {
+      down
+    })
+  }
+
+  expect statements_in(form, :open).size == 9
+  expect notes(form).any(note => note.starts_with("Every tap was in the same position"))
+}
+
+test "being unsure throughout isn't called a habit of tapping" {
+  var form = Form()
+  for topic in Topic.all { answer_topic(edit form, topic, (_, _) => none) }
+  expect notes(form).is_empty()
+}
