@@ -90,6 +90,11 @@ progress { display: block; width: 100%; height: 0.6rem; margin-bottom: 0.75rem; 
 .paint-skin { fill: #f3d3b0; }
 .paint-white { fill: white; }
 
+@media print {
+  :root { --paper: white; font-size: 12px; }
+  .frame { max-width: none; padding: 0; }
+}
+
 @media (prefers-reduced-motion: reduce) {
   * { animation: none !important; transition: none !important; }
 }

@@ -3,6 +3,7 @@ import calls { CallError }
 import ./frame { Frame }
 import ./screens/home
 import ./screens/review
+import ./screens/sheet
 import ./screens/topic
 import ./screens/who
 

@@ -5,3 +5,5 @@
 .who { flex: 0 1 auto; min-width: 0; border-color: var(--me); background: var(--me-tint); --symbol: 2rem; }
 .who.helper { border-color: var(--helper); background: var(--helper); color: white; }
 .who span { overflow: hidden; text-overflow: ellipsis; white-space: nowrap; }
+
+@media print { .bar { display: none; } }

@@ -19,3 +19,4 @@
 .words { flex: 1 1 11rem; min-width: 0; overflow-wrap: anywhere; }
 .says { font-size: clamp(1.2rem, 3vw, 1.5rem); line-height: 1.25; }
 .footing { margin-top: 0.15rem; color: var(--tone); font-size: 1rem; }
+.remarks { color: var(--soft-ink); font-size: 1rem; }

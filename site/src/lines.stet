@@ -32,12 +32,13 @@ pub table tone(statement: Statement) -> Literal {
   :advice(_)        => "tone-helper"
 }
 
-pub view Line(statement: Statement, children: view()) {
+pub view Line(statement: Statement, remarks: [Text] = [], children: view()) {
   <li class="line {tone(statement)}">
     <StatementSymbols statement={statement}/>
     <div class="words">
       <p class="says"><Words phrase={stating(statement)}/></p>
       <p class="footing">{footing(statement)}</p>
+      if not remarks.is_empty() { <p class="remarks">{remarks.join(" ")}</p> }
     </div>
     children()
   </li>

@@ -8,5 +8,8 @@ data Saved is Json { form: Form, name: Text = "" }
 live slot = storage.slot("support-request", Saved { form: Form() })
 
 pub live form = @slot.value.form
+pub live name = @slot.value.name
+
+pub fn set_name(typed: Str) { @slot.change(saved => saved.name = typed) }
 
 pub fn apply(by: Answerer, step: Step) { @slot.change(saved => saved.form.apply(by, step)) }

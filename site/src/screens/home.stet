@@ -3,7 +3,7 @@ import ../frame { Frame }
 import ../inquiry { Standing }
 import ../needs { Topic }
 import ../saved
-import ../symbols/choices { Letter, QuestionMark, WishSymbol }
+import ../symbols/choices { Letter, QuestionMark, Tick, WishSymbol }
 import ../symbols/subjects { NeedSymbol, TopicSymbol }
 
 pub view Home() at "/" in Frame {
@@ -22,10 +22,8 @@ view Onward() {
   live left = saved.form.unreviewed().size
 
   <div class="onward">
-    <a class="button" class.go={@left > 0} href="/review">
-      <Letter/>
-      "Check my request"
-    </a>
+    <a class="button" class.go={@left > 0} href="/review"><Tick/>"Check my request"</a>
+    <a class="button" class.go={@left == 0} href="/request"><Letter/>"See my request"</a>
   </div>
 }
 

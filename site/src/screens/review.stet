@@ -106,10 +106,11 @@ view Finished(on.resume, on.restart) {
       <Icon name={icons.rotate_ccw}/>
       if @left == 0 { "Check again" } else { "Check the rest" }
     </button>
+    <a class="button go" href="/request">"See my request" <Icon name={icons.arrow_right}/></a>
   </div>
 }
 
-view NothingYet() {
+pub view NothingYet() {
   <Heading phrase={Phrase { bold: "Nothing", after: " to check yet." }}><Letter/></Heading>
   <div class="onward"><a class="button go" href="/">"Pick a picture"</a></div>
 }

@@ -1,0 +1,85 @@
+import test_tabs { BrowserTab, css, open_tab }
+import ../helpers { answer, heading, open_filled_form }
+
+with test_tabs
+
+fn part(tab: BrowserTab, name: Str) -> List<Text> { tab.texts(css(".part-{name} .says")) }
+
+test "the request keeps firm, open and helpers' answers apart" {
+  tab = open_filled_form()
+  tab.click("See my request")
+  expect part(tab, "help") == ["I want help buying food."]
+  expect part(tab, "alone") == ["I want to carry bags on my own."]
+  expect part(tab, "open") == ["Please ask me about paying."]
+  expect part(tab, "pace") == ["Help with shopping: once a week."]
+  expect part(tab, "helpers") == ["My helper Sam thinks I need help carrying bags."]
+  expect tab.texts(css(".part-helpers .remarks"))
+    == ["My own firm answer is different. I have not checked this yet."]
+  expect tab.texts(css(".notes li")).size == 2
+}
+
+test "each statement's picture matches its words" {
+  tab = open_filled_form()
+  tab.click("See my request")
+  helpers_drawn =
+    ["help", "alone", "open"].map(name => tab.count(css(".part-{name} rect.paint-helper")))
+  expect helpers_drawn == [1, 0, 0]
+  expect tab.count(css(".part-pace circle.paint-helper")) == 1
+}
+
+test "the request is a draft until every statement has been checked" {
+  tab = open_filled_form()
+  tab.click("Check my request")
+  answer(tab, ["Change it", "Keep it", "Keep it", "Skip"])
+  tab.click("See my request")
+
+  // With no firm wish for help left, how often no longer applies.
+  expect tab.texts(css(".checked p")) == ["Draft. I have checked 3 of 4 statements."]
+  expect part(tab, "open") == ["Please ask me about buying food.", "Please ask me about paying."]
+  expect part(tab, "alone") == ["I want to carry bags on my own."]
+
+  tab.click("Check my request")
+  answer(tab, ["I agree"])
+  tab.click("See my request")
+  expect tab.texts(css(".checked p")) == ["I have checked each statement."]
+  expect tab.texts(css(".remarks"))
+    == ["My own firm answer is different. I tapped “I agree”, but was asked only once."]
+}
+
+test "each reply can be shown, with its words and its position" {
+  tab = open_filled_form()
+  tab.click("See my request")
+  expect tab.count(css(".replies")) == 0
+  tab.click("Show each reply")
+  expect tab.texts(css(".part-open .replies b"))
+    == ["Yes (right)", "On my own (right)", "with help (top)", "Fine alone (top)"]
+  expect tab.texts(css(".part-help .replies li"))[0]
+    .starts_with("Do you want help buying food? Yes (left) ")
+}
+
+test "the name is kept, and goes into the copied text" {
+  tab = open_filled_form()
+  tab.click("See my request")
+  expect heading(tab) == "My support request"
+  tab.type("My name", "Ada")
+  tab.reload()
+  expect heading(tab) == "Support request from Ada"
+  tab.click("Copy")
+  expect tab.is_visible("Copied.")
+  copied = tab.copied() else ""
+  expect copied.starts_with("Support request from Ada\n")
+  expect copied.contains("- Please ask me about paying. (Not settled. My answers did not match.")
+}
+
+test "a printout has the draft's warning, but no buttons" {
+  tab = open_filled_form()
+  tab.click("See my request")
+  expect tab.is_visible("Print") and tab.is_visible("Home")
+  tab.set_printing(true)
+  expect tab.is_visible("Draft. I have checked 0 of 5 statements.")
+  expect not tab.is_visible("Print") and not tab.is_visible("Home")
+}
+
+test "an empty form has no request" {
+  expect heading(open_tab("/request")) == "Nothing to check yet."
+}
