@@ -6,6 +6,9 @@ import ./screens/review
 import ./screens/sheet
 import ./screens/topic
 import ./screens/who
+import ./voice { BrowserSpeaker, Speaker }
+
+with Speaker = BrowserSpeaker {}
 
 view NotFound(_error: CallError) at else in Frame {
   <title>"Not found"</title>

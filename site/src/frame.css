@@ -6,4 +6,13 @@
 .who.helper { border-color: var(--helper); background: var(--helper); color: white; }
 .who span { overflow: hidden; text-overflow: ellipsis; white-space: nowrap; }
 
+.tool[aria-pressed="true"] { border-color: var(--me); background: var(--me); color: white; }
+
+/* On a phone the words go under the icons, so that the bar stays on one row. */
+@media (max-width: 44rem) {
+  .bar { gap: 0.35rem; }
+  .tool, .who { flex-direction: column; gap: 0; min-width: 3.6rem; height: 3.4rem; padding: 0.2rem 0.45rem; font-size: 1.1rem; --symbol: 1.5rem; }
+  .bar span { max-width: 100%; font-size: 0.85rem; line-height: 1.2; }
+}
+
 @media print { .bar { display: none; } }

@@ -3,12 +3,17 @@ import icons { Icon }
 import ./form { Answerer }
 import ./sitting
 import ./symbols/choices { Portrait }
+import ./voice
 
 pub view Frame(children: view()) {
   <div class="frame light">
     <header class="bar">
-      <a class="button home" href="/"><Icon name={icons.house}/><span>"Home"</span></a>
+      <a class="button tool home" href="/"><Icon name={icons.house}/><span>"Home"</span></a>
       if sitting.answerer is some(answerer) { <Badge answerer={answerer}/> }
+      <button class="tool" aria-pressed={voice.is_on} on.click={voice.toggle()}>
+        <Icon name={if voice.is_on { icons.volume_2 } else { icons.volume_off }}/>
+        <span>"Read aloud"</span>
+      </button>
     </header>
     <main>children()</main>
   </div>

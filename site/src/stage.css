@@ -1,6 +1,7 @@
 /* The heading's height doesn't follow its words. If it did, the choices would move between a
    question and its recheck, and one spot could fall on both sides. */
 .heading {
+  position: relative;
   display: flex;
   align-items: center;
   justify-content: center;
@@ -13,6 +14,9 @@
 }
 .heading.short { height: auto; padding-block: 0.7rem; --symbol: 4.5rem; }
 .heading h1 { outline: none; }
+
+.say-again { position: absolute; inset: auto 0.4rem 0.4rem auto; width: 3.2rem; padding: 0; border-radius: 50%; }
+.short .say-again { position: static; flex: none; }
 
 .choices {
   display: grid;

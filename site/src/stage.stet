@@ -3,6 +3,7 @@
 import icons { Icon }
 import ./questions { Layout }
 import ./symbols/choices { QuestionMark }
+import ./voice { Spoken }
 import ./wording { Phrase }
 
 pub view Words(phrase: Phrase) { {phrase.before} <b>{phrase.bold}</b> {phrase.after} }
@@ -11,7 +12,18 @@ pub view Heading(phrase: Phrase, is_short: Bool = false, children: view()) {
   <div class="heading" class.short={is_short}>
     children()
     <h1 tabindex="-1" autofocus><Words phrase={phrase}/></h1>
+    <SayAgain text={phrase.text()}/>
   </div>
+}
+
+// Reads a screen's main phrase aloud, and offers to repeat it.
+pub view SayAgain(text: Str) {
+  <Spoken text={text}/>
+  if voice.is_on {
+    <button class="say-again" aria-label="Say it again" on.click={voice.say(text)}>
+      <Icon name={icons.ear}/>
+    </button>
+  }
 }
 
 pub view Choices(layout: Layout, children: view()) {
@@ -19,14 +31,28 @@ pub view Choices(layout: Layout, children: view()) {
 }
 
 pub view Choice(label: Str, is_chosen: Bool, on.choose, children: view()) {
-  <button class="choice" aria-pressed={is_chosen} on.click={on.choose()}>
+  <button
+    class="choice"
+    aria-pressed={is_chosen}
+    on.click={
+      voice.say(label)
+      on.choose()
+    }
+  >
     children()
     <span>{label}</span>
   </button>
 }
 
 pub view NotSure(is_chosen: Bool, on.choose) {
-  <button class="not-sure" aria-pressed={is_chosen} on.click={on.choose()}>
+  <button
+    class="not-sure"
+    aria-pressed={is_chosen}
+    on.click={
+      voice.say("Not sure")
+      on.choose()
+    }
+  >
     <QuestionMark/>
     "Not sure"
   </button>

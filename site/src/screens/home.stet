@@ -5,6 +5,7 @@ import ../needs { Topic }
 import ../saved
 import ../symbols/choices { Letter, QuestionMark, Tick, WishSymbol }
 import ../symbols/subjects { NeedSymbol, TopicSymbol }
+import ../voice { Spoken }
 
 pub view Home() at "/" in Frame {
   <title>"My support request"</title>
@@ -12,6 +13,7 @@ pub view Home() at "/" in Frame {
     <h1>"What " <b>"help"</b> " do you want?"</h1>
     <p>"Pick any picture. Take your time."</p>
   </hgroup>
+  <Spoken text="What help do you want? Shopping. Calls. Outings."/>
   <div class="topics">
     for topic in Topic.all { <TopicCard topic={topic}/> }
   </div>

@@ -1,4 +1,5 @@
 .statement {
+  position: relative;
   display: flex;
   align-items: center;
   justify-content: center;

@@ -6,7 +6,7 @@ import ../lines { StatementSymbols, tone }
 import ../needs { Topic }
 import ../saved
 import ../sitting
-import ../stage { Choice, Choices, Heading, Moves, Skip, Words }
+import ../stage { Choice, Choices, Heading, Moves, SayAgain, Skip, Words }
 import ../statements { Statement }
 import ../symbols/choices { Cross, Letter, Portrait, Tick, TurnBack }
 import ../wording { Phrase, footing, stating }
@@ -64,6 +64,7 @@ view ReviewOne(statement: Statement, number: Int, total: Int, on.verdict: Verdic
       <h1 tabindex="-1" autofocus><Words phrase={stating(statement)}/></h1>
       <p class="footing">{footing(statement)}</p>
     </div>
+    <SayAgain text={stating(statement).text()}/>
   </div>
   <Choices layout={:across}>
     for verdict in @verdicts {

@@ -1,0 +1,48 @@
+import test_tabs
+import ./helpers { answer, open_filled_form, open_topic }
+
+type SilentSpeaker {}
+
+SilentSpeaker is Speaker {
+  fn say(self, _text: Str) {}
+  fn hush(self) {}
+}
+
+with test_tabs, Speaker = SilentSpeaker {}
+
+fn heard() -> List<Text> { Speaker.say.calls.map(call => call.args.text) }
+
+test "nothing is said until it's asked for, and then each question and each pick is" {
+  tab = open_topic("Shopping")
+  answer(tab, ["Yes"])
+  expect heard().is_empty()
+  tab.click("Read aloud")
+  answer(tab, ["No"])
+  tab.click("Say it again")
+  expect heard() == [
+    "Do you want help carrying bags?",
+    "No",
+    "Do you want help paying?",
+    "Do you want help paying?",
+  ]
+
+  tab.click("Read aloud")
+  answer(tab, ["No"])
+  expect heard().size == 4 and Speaker.hush.calls.size == 1
+}
+
+test "a finished sentence is read whole" {
+  tab = open_topic("Shopping")
+  answer(tab, ["Not sure", "Skip", "Skip"])
+  tab.click("Read aloud")
+  tab.click("with help")
+  expect heard().last() == "I want to buy food with help."
+}
+
+test "the setting is kept, and the review is read aloud too" {
+  tab = open_filled_form()
+  tab.click("Read aloud")
+  tab.visit("/review")
+  answer(tab, ["Me"])
+  expect heard().last() == "I want help buying food."
+}
