@@ -61,6 +61,8 @@ button svg:not(.symbol), .button svg:not(.symbol) { width: 1.3em; height: 1.3em;
 
 progress { display: block; width: 100%; height: 0.6rem; margin-bottom: 0.75rem; }
 
+.aside { margin-top: 1rem; text-align: center; }
+
 .lines { display: grid; gap: 0.6rem; margin: 1rem 0; padding: 0; list-style: none; }
 
 .onward { display: flex; flex-wrap: wrap; justify-content: center; gap: 0.75rem; margin-top: 1.25rem; }

@@ -2,6 +2,7 @@
 import calls { CallError }
 import ./frame { Frame }
 import ./screens/home
+import ./screens/rest
 import ./screens/review
 import ./screens/sheet
 import ./screens/topic

@@ -8,6 +8,8 @@
 
 .tool[aria-pressed="true"] { border-color: var(--me); background: var(--me); color: white; }
 
+.trouble { position: sticky; bottom: 0.5rem; margin-top: 1rem; padding: 0.6rem 1rem; border: 2px solid #a32a18; border-radius: 0.9rem; background: #fde8e4; font-size: 1.05rem; }
+
 /* On a phone the words go under the icons, so that the bar stays on one row. */
 @media (max-width: 44rem) {
   .bar { gap: 0.35rem; }
@@ -15,4 +17,4 @@
   .bar span { max-width: 100%; font-size: 0.85rem; line-height: 1.2; }
 }
 
-@media print { .bar { display: none; } }
+@media print { .bar, .trouble { display: none; } }

@@ -1,6 +1,7 @@
 // What's around every screen.
 import icons { Icon }
 import ./form { Answerer }
+import ./saved
 import ./sitting
 import ./symbols/choices { Portrait }
 import ./voice
@@ -14,8 +15,21 @@ pub view Frame(children: view()) {
         <Icon name={if voice.is_on { icons.volume_2 } else { icons.volume_off }}/>
         <span>"Read aloud"</span>
       </button>
+      if sitting.answerer is not none {
+        <a class="button tool" href="/rest"><Icon name={icons.coffee}/><span>"Rest"</span></a>
+      }
     </header>
     <main>children()</main>
+    // These are below the screen, so that the choices don't move when one appears.
+    if saved.has_failed {
+      <p class="trouble" role="alert">
+        "This device is not saving your answers. Print or copy your request before you close it."
+      </p>
+    } else if saved.is_unreadable {
+      <p class="trouble" role="alert">
+        "Earlier answers could not be read, so the form starts again."
+      </p>
+    }
   </div>
 }
 

@@ -1,5 +1,5 @@
 // Steps that the page tests share.
-import test_tabs { BrowserTab, css, open_tab }
+import test_tabs { BrowserTab, css, open_tab, wait }
 
 pub fn open_topic(label: Str) -> BrowserTab {
   tab = open_tab("/")
@@ -45,4 +45,11 @@ pub fn open_filled_form() -> BrowserTab {
   answer(tab, ["with help", "Fine alone", "Once a week"])
   tab.click("Go on")
   tab
+}
+
+// Presses wherever the pointer is, after long enough that it isn't a double tap.
+pub fn press_again(tab: BrowserTab) {
+  wait(1s)
+  tab.pointer_down()
+  tab.pointer_up()
 }

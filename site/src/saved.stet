@@ -3,13 +3,24 @@ import json { Json }
 import storage
 import ./form { Answerer, Form, Step }
 
+const key = "support-request"
+
 data Saved is Json { form: Form, name: Text = "" }
 
-live slot = storage.slot("support-request", Saved { form: Form() })
+live slot = storage.slot(key, Saved { form: Form() }, shows_notice: false)
 
 pub live form = @slot.value.form
 pub live name = @slot.value.name
+pub live has_failed = @slot.has_failed
+pub live is_unreadable = @slot.is_unreadable
 
 pub fn set_name(typed: Str) { @slot.change(saved => saved.name = typed) }
 
 pub fn apply(by: Answerer, step: Step) { @slot.change(saved => saved.form.apply(by, step)) }
+
+pub fn erase() {
+  @slot.set(Saved { form: Form() })
+
+  // The slot keeps copies of text that it couldn't read in full, and they hold answers too.
+  for suffix in ["unread", "replaced"] { _ = Storage.set(:local, "{key}.{suffix}", none) }
+}

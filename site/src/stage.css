@@ -13,6 +13,7 @@
   --symbol: clamp(5rem, min(19vh, 22vw), 10rem);
 }
 .heading.short { height: auto; padding-block: 0.7rem; --symbol: 4.5rem; }
+.heading.tall { flex-direction: column; height: auto; padding-block: 2.5rem; text-align: center; --symbol: 10rem; }
 .heading h1 { outline: none; }
 
 .say-again { position: absolute; inset: auto 0.4rem 0.4rem auto; width: 3.2rem; padding: 0; border-radius: 50%; }

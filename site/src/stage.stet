@@ -8,8 +8,10 @@ import ./wording { Phrase }
 
 pub view Words(phrase: Phrase) { {phrase.before} <b>{phrase.bold}</b> {phrase.after} }
 
-pub view Heading(phrase: Phrase, is_short: Bool = false, children: view()) {
-  <div class="heading" class.short={is_short}>
+pub type HeadingSize = short | regular | tall
+
+pub view Heading(phrase: Phrase, size: HeadingSize = :regular, children: view()) {
+  <div class="heading {size.name}">
     children()
     <h1 tabindex="-1" autofocus><Words phrase={phrase}/></h1>
     <SayAgain text={phrase.text()}/>

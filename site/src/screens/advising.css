@@ -1,4 +1,4 @@
-.aside { margin-top: 1rem; color: var(--helper); text-align: center; }
+.aside { color: var(--helper); }
 
 li {
   display: flex;

@@ -17,7 +17,7 @@ table Opinion | label: Str      | wish: Wish? {
 
 pub view Advising(topic: Topic, helper: Str) {
   <div class="tone-helper">
-    <Heading phrase={Phrase { bold: topic.label, after: ". What do you think?" }} is_short={true}>
+    <Heading phrase={Phrase { bold: topic.label, after: ". What do you think?" }} size={:short}>
       <Portrait shirt={:helper}/>
     </Heading>
   </div>

@@ -6,6 +6,7 @@ import ../saved
 import ../symbols/choices { Letter, QuestionMark, Tick, WishSymbol }
 import ../symbols/subjects { NeedSymbol, TopicSymbol }
 import ../voice { Spoken }
+import ./about { About }
 
 pub view Home() at "/" in Frame {
   <title>"My support request"</title>
@@ -18,6 +19,7 @@ pub view Home() at "/" in Frame {
     for topic in Topic.all { <TopicCard topic={topic}/> }
   </div>
   if not saved.form.statements().is_empty() { <Onward/> }
+  <About/>
 }
 
 view Onward() {

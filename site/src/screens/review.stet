@@ -93,11 +93,16 @@ view Finished(on.resume, on.restart) {
   live unfinished = Topic.all.filter(topic => saved.form.own.is_unfinished(topic))
 
   if @left == 0 {
-    <Heading phrase={Phrase { before: "You ", bold: "checked", after: " it all. Thank you." }}>
+    <Heading
+      phrase={Phrase { before: "You ", bold: "checked", after: " it all. Thank you." }}
+      size={:tall}
+    >
       <Letter/>
     </Heading>
   } else {
-    <Heading phrase={Phrase { bold: "{@left} left", after: " to check." }}><Letter/></Heading>
+    <Heading phrase={Phrase { bold: "{@left} left", after: " to check." }} size={:tall}>
+      <Letter/>
+    </Heading>
   }
   <div class="onward">
     for topic in @unfinished {
@@ -112,12 +117,17 @@ view Finished(on.resume, on.restart) {
 }
 
 pub view NothingYet() {
-  <Heading phrase={Phrase { bold: "Nothing", after: " to check yet." }}><Letter/></Heading>
+  <Heading phrase={Phrase { bold: "Nothing", after: " to check yet." }} size={:tall}>
+    <Letter/>
+  </Heading>
   <div class="onward"><a class="button go" href="/">"Pick a picture"</a></div>
 }
 
 view NotForHelpers() {
-  <Heading phrase={Phrase { before: "A helper ", bold: "cannot check", after: " the request." }}>
+  <Heading
+    phrase={Phrase { before: "A helper ", bold: "cannot check", after: " the request." }}
+    size={:tall}
+  >
     <Portrait shirt={:helper}/>
   </Heading>
   <div class="onward"><button class="go" on.click={sitting.end()}>"Hand over"</button></div>

@@ -62,7 +62,7 @@ view Questions(topic: Topic) {
 }
 
 view Summary(topic: Topic, on.ask_again: Need?) {
-  <Heading phrase={Phrase { bold: topic.label, after: ". Thank you." }} is_short={true}>
+  <Heading phrase={Phrase { bold: topic.label, after: ". Thank you." }} size={:short}>
     <TopicSymbol topic={topic}/>
   </Heading>
   <ul class="lines">

@@ -119,3 +119,12 @@ pub view Letter() {
     }
   </Drawing>
 }
+
+pub view Cup() {
+  <Drawing>
+    <path class="limb" d="M88 60h6a13 13 0 0 1 0 26H82"/>
+    <path class="paint-me" d="M20 50h70v22q0 30-30 30H50q-30 0-30-30z"/>
+    <path class="paint-white" d="M8 102h96q-4 10-16 10H24q-12 0-16-10z"/>
+    <path d="M40 38q-7-7 0-14t0-14M56 38q-7-7 0-14t0-14M72 38q-7-7 0-14t0-14"/>
+  </Drawing>
+}

@@ -1,0 +1,69 @@
+import test_tabs { BrowserTab, css, open_tab, role }
+import ./helpers { answer, heading, open_filled_form, open_topic, press_again }
+
+with test_tabs
+
+fn begin_erasing(tab: BrowserTab) {
+  tab.click("For family and helpers")
+  tab.click("Erase everything")
+}
+
+test "a rest ends the sitting, and a recheck can wait for the next one" {
+  tab = open_topic("Calls")
+  answer(tab, ["Yes", "Skip", "Skip"])
+  tab.click("With a helper")
+  tab.click("Rest")
+  expect tab.is_visible("Your answers stay on this device. Come back any day.")
+  tab.click("Carry on")
+  expect tab.texts(css(".mark")) == ["Not settled"]
+  tab.click("Calls")
+  answer(tab, ["Me", "Skip", "Skip", "With a helper"])
+  tab.click("Home")
+  expect tab.texts(css(".mark")) == ["Help"]
+}
+
+test "when saving fails, the page says so, and the request can still be made" {
+  tab = open_topic("Calls")
+  tab.set_storage_full(true)
+  answer(tab, ["No", "Skip", "Skip", "On my own"])
+  expect tab.has_text(role(:alert), "not saving")
+  tab.click("Rest")
+  expect tab.texts(css(".aside")) == ["Keep this page open."]
+  tab.click("Carry on")
+  tab.click("See my request")
+  expect tab.texts(css(".says")) == ["I want to call the doctor on my own."]
+}
+
+test "damaged answers are reported, and erasing removes the copy that's kept of them" {
+  tab = open_tab("/")
+  tab.store(:local, key, "not a form")
+  tab.reload()
+  expect tab.has_text(role(:alert), "could not be read")
+  begin_erasing(tab)
+  tab.click("Erase them")
+  tab.click("Empty the form")
+  expect tab.stored_keys(:local).filter(it => it.starts_with(key)) == [key]
+}
+
+test "erasing takes two answers" {
+  tab = open_filled_form()
+  begin_erasing(tab)
+  tab.click("Erase them")
+  tab.click("Leave it as it is")
+  expect tab.count(css(".mark")) == 3
+  tab.click("Erase everything")
+  tab.click("Erase them")
+  tab.click("Empty the form")
+  expect heading(open_tab("/request")) == "Nothing to check yet."
+}
+
+test "tapping one spot twice erases nothing" {
+  tab = open_filled_form()
+  begin_erasing(tab)
+  tab.hover("Erase them")
+  press_again(tab)
+  expect tab.is_visible("Start from nothing?")
+  press_again(tab)
+  expect not tab.is_visible("Start from nothing?")
+  expect tab.count(css(".mark")) == 3
+}

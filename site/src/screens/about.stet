@@ -1,0 +1,28 @@
+// What a helper should know before they begin.
+import ./erasing { Erase }
+
+pub view About() {
+  <details>
+    <summary>"For family and helpers"</summary>
+    <ul>
+      <li>
+        <b>"Two answers make one firm."</b>
+        " Aphasia can turn a no into a yes, so each need is asked about twice, in other words and with the choices swapped."
+      </li>
+      <li>
+        <b>"Mixed answers are not a no."</b>
+        " The form tries another style of question. If that doesn't settle it, the request asks for a talk."
+      </li>
+      <li>
+        <b>"Let them choose."</b>
+        " You may read a question out. To say what you think, answer as a helper, and it's shown under your name."
+      </li>
+      <li>
+        <b>"Nothing is sent."</b>
+        " The answers stay in this browser. Print or copy the request, and give it to whoever arranges support."
+      </li>
+    </ul>
+    <p>"This form isn't a clinical assessment, and two answers can agree by chance."</p>
+    <Erase/>
+  </details>
+}
