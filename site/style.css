@@ -23,7 +23,7 @@
 
 html, body, .frame { background: var(--paper); color: var(--ink); }
 body { font-size: 1.2rem; }
-h1 { font-size: clamp(1.7rem, 4.6vw, 2.7rem); font-weight: 400; line-height: 1.2; letter-spacing: 0; }
+h1 { font-size: clamp(1.7rem, 4.6vw, 2.5rem); font-weight: 400; line-height: 1.2; letter-spacing: 0; }
 h1, h2, h3, p { margin: 0; }
 :focus-visible { outline: 4px solid #1d5fd1; outline-offset: 3px; }
 
@@ -59,8 +59,6 @@ button svg:not(.symbol), .button svg:not(.symbol) { width: 1.3em; height: 1.3em;
 .name-field { display: flex; flex: 0 1 28rem; align-items: center; gap: 0.75rem; font-size: 1.15rem; white-space: nowrap; }
 .name-field input { flex: 1; min-width: 0; height: 3.2rem; border: 2px solid var(--ink); background: white; font-size: 1.25rem; }
 
-progress { display: block; width: 100%; height: 0.6rem; margin-bottom: 0.75rem; }
-
 .aside { margin-top: 1rem; text-align: center; }
 
 .lines { display: grid; gap: 0.6rem; margin: 1rem 0; padding: 0; list-style: none; }
@@ -91,6 +89,10 @@ progress { display: block; width: 100%; height: 0.6rem; margin-bottom: 0.75rem; 
 .paint-wood { fill: #d39c63; }
 .paint-skin { fill: #f3d3b0; }
 .paint-white { fill: white; }
+
+@media (max-width: 36rem) {
+  .onward > * { width: 100%; }
+}
 
 @media print {
   :root { --paper: white; font-size: 12px; }

@@ -4,13 +4,13 @@ import test_tabs { BrowserTab, css, open_tab, wait }
 pub fn open_topic(label: Str) -> BrowserTab {
   tab = open_tab("/")
   tab.click(label)
-  answer(tab, ["Me"])
+  answer(tab, ["I had the stroke"])
   tab
 }
 
 // Begins a helper's sitting, from the screen that asks who is answering.
 pub fn be_helper(tab: BrowserTab, name: Str) {
-  tab.click("A helper")
+  tab.click("I am a helper")
   tab.type("Helper's name", name)
   tab.click("Next")
 }
@@ -33,13 +33,14 @@ pub fn answer(tab: BrowserTab, labels: [Str]) {
   }
 }
 
-// Leaves the first screen open on a form with one statement of each kind, and with "Me" answering.
+// Leaves the first screen open on a form with one statement of each kind, and with the person
+// answering.
 pub fn open_filled_form() -> BrowserTab {
   tab = open_tab("/topic/shopping")
   be_helper(tab, "Sam")
   tab.click("Carrying bags: Needs help")
   hand_over(tab)
-  answer(tab, ["Me"])
+  answer(tab, ["I had the stroke"])
   tab.click("Shopping")
   answer(tab, ["Yes", "No", "Yes", "With a helper", "On my own", "On my own"])
   answer(tab, ["with help", "Fine alone", "Once a week"])

@@ -17,7 +17,7 @@ test "a rest ends the sitting, and a recheck can wait for the next one" {
   tab.click("Carry on")
   expect tab.texts(css(".mark")) == ["Not settled"]
   tab.click("Calls")
-  answer(tab, ["Me", "Skip", "Skip", "With a helper"])
+  answer(tab, ["I had the stroke", "Skip", "Skip", "With a helper"])
   tab.click("Home")
   expect tab.texts(css(".mark")) == ["Help"]
 }

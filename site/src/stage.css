@@ -16,7 +16,7 @@
 .heading.tall { flex-direction: column; height: auto; padding-block: 2.5rem; text-align: center; --symbol: 10rem; }
 .heading h1 { outline: none; }
 
-.say-again { position: absolute; inset: auto 0.4rem 0.4rem auto; width: 3.2rem; padding: 0; border-radius: 50%; }
+.say-again { position: absolute; inset: auto auto -0.5rem -0.3rem; width: 3.2rem; padding: 0; border-radius: 50%; }
 .short .say-again { position: static; flex: none; }
 
 .choices {
@@ -40,7 +40,8 @@
   font-size: clamp(1.35rem, 3.6vw, 2.2rem);
   line-height: 1.15;
 }
-.across .choice { flex-direction: column; --symbol: clamp(4.5rem, min(24vh, 26vw), 13rem); }
+.across .choice { flex-direction: column; --symbol: clamp(4.5rem, min(24vh, 32vw), 13rem); }
+.choice > :global(svg) { max-width: 100%; }
 .down .choice { gap: clamp(1rem, 4vw, 2.5rem); --symbol: clamp(5rem, min(16vh, 28vw), 9rem); }
 .down .choice > span { width: 8em; text-align: start; }
 

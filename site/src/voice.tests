@@ -43,6 +43,6 @@ test "the setting is kept, and the review is read aloud too" {
   tab = open_filled_form()
   tab.click("Read aloud")
   tab.visit("/review")
-  answer(tab, ["Me"])
+  answer(tab, ["I had the stroke"])
   expect heard().last() == "I want help buying food."
 }

@@ -1,4 +1,5 @@
 // The words of the questions and statements. Each is one short phrase with its key words in bold.
+import ./inquiry { Standing }
 import ./needs { Need, Pace, Topic }
 import ./questions { Way, Wish }
 import ./statements { Advice, Statement }
@@ -32,6 +33,13 @@ pub table choice_label(way: Way, wish: Wish) -> Str {
   :sorting   | :alone => "Fine alone"
   :who       | :help  => "Me and a helper"
   :who       | :alone => "Just me"
+}
+
+// Says why a need has come up again, so that a recheck doesn't feel like a wrong answer.
+pub table cue(standing: Standing) -> Str {
+  :open(:asked_once) => "Once more, to be sure."
+  :open(_)           => "Let's try another way."
+  _                  => "Take your time."
 }
 
 pub fn asking_how_often(topic: Topic) -> Phrase {

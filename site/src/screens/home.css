@@ -1,5 +1,6 @@
-.lead { text-align: center; margin-block: 0.5rem 1.5rem; }
+.lead { text-align: center; margin-bottom: 1.25rem; }
 .lead p { font-size: 1.3rem; color: var(--soft-ink); margin-top: 0.4rem; }
+.lead .eyebrow { margin: 0 0 0.2rem; color: var(--me); font-size: 1.05rem; font-weight: 700; }
 
 .topics { display: grid; grid-template-columns: repeat(3, minmax(0, 1fr)); gap: 1.25rem; }
 

@@ -11,8 +11,9 @@ import ./about { About }
 pub view Home() at "/" in Frame {
   <title>"My support request"</title>
   <hgroup class="lead">
+    <p class="eyebrow">"Support at home after a stroke"</p>
     <h1>"What " <b>"help"</b> " do you want?"</h1>
-    <p>"Pick any picture. Take your time."</p>
+    <p>"Pick any picture. We ask twice, to be sure."</p>
   </hgroup>
   <Spoken text="What help do you want? Shopping. Calls. Outings."/>
   <div class="topics">

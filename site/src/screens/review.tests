@@ -46,7 +46,7 @@ test "skipped statements are counted, and a review carries on in the next sittin
   tab.click("Check the rest")
   answer(tab, ["Keep it"])
   tab.reload()
-  answer(tab, ["Me"])
+  answer(tab, ["I had the stroke"])
   expect heading(tab) == "Help with shopping: once a week."
 }
 
@@ -57,7 +57,7 @@ test "a helper has to hand over before the review" {
   tab.click("Check my request")
   expect heading(tab) == "A helper cannot check the request."
   tab.click("Hand over")
-  answer(tab, ["Me"])
+  answer(tab, ["I had the stroke"])
   expect heading(tab) == "I want help buying food."
 }
 

@@ -10,7 +10,7 @@ import ../sitting
 import ../stage { Heading }
 import ../statements { Statement }
 import ../symbols/subjects { TopicSymbol }
-import ../wording { Phrase }
+import ../wording { Phrase, cue }
 import ./advising { Advising }
 import ./asking { AskAboutNeed, AskHowOften }
 import ./who { AskWho }
@@ -37,7 +37,7 @@ view Questions(topic: Topic) {
   }
 
   if @next is some(prompt) {
-    <progress aria-label="Progress" max="100" value={saved.form.own.percent_done(topic)}></progress>
+    <Progress topic={topic} need={prompt.need()}/>
     match prompt {
       :about(need, question) => <AskAboutNeed
         key={(need, question)}
@@ -59,6 +59,15 @@ view Questions(topic: Topic) {
   } else {
     <Summary topic={topic} on.ask_again={ask_again(value)}/>
   }
+}
+
+view Progress(topic: Topic, need: Need?) {
+  <div class="progress">
+    <p>
+      if need is some(it) { {cue(saved.form.own.standing(it))} } else { "Last one." }
+    </p>
+    <progress aria-label="Progress" max="100" value={saved.form.own.percent_done(topic)}></progress>
+  </div>
 }
 
 view Summary(topic: Topic, on.ask_again: Need?) {

@@ -13,6 +13,7 @@ test "an answer is rechecked later, in other words and with the sides swapped" {
   answer(tab, ["No"])
   expect heading(tab) == "Buying food. Which do you want?"
   expect choices(tab) == ["On my own", "With a helper"]
+  expect tab.is_visible("Once more, to be sure.")
 }
 
 test "a conflict brings a sentence to finish and a box to pick, with the choices stacked" {
@@ -22,6 +23,7 @@ test "a conflict brings a sentence to finish and a box to pick, with the choices
   answer(tab, ["On my own"])
   expect heading(tab) == "I want to buy food …"
   expect tab.count(css(".choices.down")) == 1
+  expect tab.is_visible("Let's try another way.")
   tab.click("by myself")
   expect heading(tab) == "I want to buy food by myself."
   tab.click("Next")

@@ -23,11 +23,13 @@ pub view AskWho(on.done) {
   }
 
   <Heading phrase={Phrase { bold: "Who", after: " is answering?" }}><Together/></Heading>
+
+  // A plain "Me" would be true of whoever is holding the device.
   <Choices layout={:across}>
-    <Choice label="Me" is_chosen={@role == :me} on.choose={@role = :me}>
+    <Choice label="I had the stroke" is_chosen={@role == :me} on.choose={@role = :me}>
       <Portrait shirt={:me}/>
     </Choice>
-    <Choice label="A helper" is_chosen={@role == :helper} on.choose={@role = :helper}>
+    <Choice label="I am a helper" is_chosen={@role == :helper} on.choose={@role = :helper}>
       <Portrait shirt={:helper}/>
     </Choice>
   </Choices>

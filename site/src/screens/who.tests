@@ -9,7 +9,7 @@ test "a new sitting asks who is answering, and then carries on where the last on
   tab.reload()
   expect heading(tab) == "Who is answering?"
   expect tab.is_disabled("Next")
-  answer(tab, ["Me"])
+  answer(tab, ["I had the stroke"])
   expect heading(tab) == "Do you want help calling family?"
 }
 
@@ -29,7 +29,7 @@ test "a helper's answers leave the person's questions unanswered" {
   expect tab.texts(css(".who")) == ["Helper: Sam"]
   tab.click("Buying food: Needs help")
   hand_over(tab)
-  answer(tab, ["Me"])
+  answer(tab, ["I had the stroke"])
   expect tab.texts(css(".who")) == ["Me"]
   tab.visit("/")
   expect tab.count(css(".mark")) == 0
