@@ -94,6 +94,10 @@ button svg:not(.symbol), .button svg:not(.symbol) { width: 1.3em; height: 1.3em;
   .onward > * { width: 100%; }
 }
 
+@media (max-height: 32rem) {
+  .frame { padding-bottom: 0.4rem; }
+}
+
 @media print {
   :root { --paper: white; font-size: 12px; }
   .frame { max-width: none; padding: 0; }

@@ -1,4 +1,5 @@
 import test_tabs { css, open_tab }
+import ./helpers { answer, footings, heading, open_filled_form, open_topic }
 
 with test_tabs
 
@@ -14,4 +15,77 @@ test "a wrong address has a way home" {
   expect tab.is_visible("This page is not here.")
   tab.click("Home")
   expect tab.is_visible("Shopping")
+}
+
+test "the choices stay put from one question to the next, and nothing has to be scrolled to" {
+  set_time_limit(120s)
+  (width, height) = each((1280, 720), (360, 640), (800, 380))
+  tab = open_topic("Calls")
+  tab.resize(width, height)
+
+  // Tapping the first choice each time gives six questions side by side, and then six stacked.
+  for _ in 0..2 {
+    places = tab.bounding_boxes(css(".choice"))
+    for _ in 0..6 {
+      expect tab.bounding_boxes(css(".choice")) == places
+      next = tab.bounding_box("Next")
+      expect next.y + next.height <= F64(height)
+      answer(tab, [css(".choice:first-child")])
+    }
+  }
+
+  expect heading(tab) == "Calls. Thank you."
+}
+
+test "tapping one position all the way through, and in the review, confirms nothing" {
+  set_time_limit(120s)
+  position = css(each(".choice:first-child", ".choice:last-child"))
+  tab = open_topic("Shopping")
+  for next_screen in ["Calls", "Outings", "Check my request"] {
+    for _ in 0..12 { answer(tab, [position]) }
+    tab.click("Go on")
+    tab.click(next_screen)
+  }
+
+  for _ in 0..9 { answer(tab, [position]) }
+  tab.click("See my request")
+  expect tab.texts(css("h2")) == ["Not settled", "Notes from the form"]
+  expect footings(tab).count(footing => footing.starts_with("Not settled.")) == 9
+}
+
+test "no screen is wider than a small phone, even with a long name" {
+  set_time_limit(120s)
+  tab = open_filled_form()
+  tab.resize(320, 640)
+  for address in ["/topic/calls", "/topic/shopping"] {
+    tab.visit(address)
+    tab.click("I am a helper")
+    tab.type("Helper's name", "W".repeat(30))
+    tab.click("Next")
+    expect not tab.overflows_horizontally(css("html"))
+  }
+
+  tab.click("Paying: Needs help")
+  for link in ["Go on", "See my request", "Rest"] {
+    tab.click(link)
+    expect not tab.overflows_horizontally(css("html"))
+  }
+}
+
+test "the browser's own voice can be turned on and off" {
+  tab = open_topic("Calls")
+  tab.click("Read aloud")
+
+  // Measuring moves this test to Chromium, which has the real speech API.
+  expect tab.bounding_box("Say it again").width >= 44.0
+  answer(tab, ["Yes"])
+  tab.click("Read aloud")
+  expect heading(tab) == "Do you want help calling family?"
+}
+
+test "random use never breaks the page" {
+  set_time_limit(120s)
+  tab = open_filled_form()
+  tab.click(each("Calls", "Check my request"))
+  tab.run_random_steps(120)
 }

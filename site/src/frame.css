@@ -17,4 +17,6 @@
   .bar span { max-width: 100%; font-size: 0.85rem; line-height: 1.2; }
 }
 
+@media (max-height: 32rem) { .bar { padding-block: 0.3rem; } }
+
 @media print { .bar, .trouble { display: none; } }

@@ -1,16 +1,21 @@
-/* The heading's height doesn't follow its words. If it did, the choices would move between a
-   question and its recheck, and one spot could fall on both sides. */
+/* Heights follow the window, and never the words. If the choices moved or scrolled between a
+   question and its recheck, one spot on the screen could fall on both sides. */
+.heading, .choices {
+  --heading-height: clamp(7.5rem, 23svh, 12rem);
+  --other-rows: 14.75rem;
+}
+
 .heading {
   position: relative;
   display: flex;
   align-items: center;
   justify-content: center;
   gap: clamp(0.8rem, 3vw, 2rem);
-  height: clamp(8rem, 23vh, 12rem);
+  height: var(--heading-height);
   padding-inline: clamp(0.8rem, 3vw, 2rem);
   border-radius: 1.4rem;
   background: var(--tint);
-  --symbol: clamp(5rem, min(19vh, 22vw), 10rem);
+  --symbol: min(var(--heading-height) * 0.82, 22vw);
 }
 .heading.short { height: auto; padding-block: 0.7rem; --symbol: 4.5rem; }
 .heading.tall { flex-direction: column; height: auto; padding-block: 2.5rem; text-align: center; --symbol: 10rem; }
@@ -22,28 +27,29 @@
 .choices {
   display: grid;
   gap: clamp(0.75rem, 2vw, 1.25rem);
-  height: clamp(14rem, 42vh, 23rem);
+  height: clamp(7rem, 100svh - var(--heading-height) - var(--other-rows), 23rem);
   margin-block: 1rem 1.25rem;
 }
 .across { grid-auto-flow: column; grid-auto-columns: minmax(0, 1fr); }
 .down { grid-auto-rows: minmax(0, 1fr); }
 
 .choice {
+  container-type: size;
   display: flex;
   align-items: center;
   justify-content: center;
   min-width: 0;
-  padding: 0.5rem;
+  min-height: 0;
+  padding: 0.3rem;
   border: var(--edge);
   border-radius: 1.4rem;
   box-shadow: var(--lift);
-  font-size: clamp(1.35rem, 3.6vw, 2.2rem);
+  font-size: clamp(1.3rem, min(3.6vw, 5vh), 2.2rem);
   line-height: 1.15;
 }
-.across .choice { flex-direction: column; --symbol: clamp(4.5rem, min(24vh, 32vw), 13rem); }
-.choice > :global(svg) { max-width: 100%; }
-.down .choice { gap: clamp(1rem, 4vw, 2.5rem); --symbol: clamp(5rem, min(16vh, 28vw), 9rem); }
-.down .choice > span { width: 8em; text-align: start; }
+.across .choice { flex-direction: column; --symbol: min(58cqh, 85cqw); }
+.down .choice { gap: clamp(0.75rem, 4vw, 2.5rem); --symbol: min(90cqh, 30cqw); }
+.down .choice > span:last-child { width: 8em; text-align: start; }
 
 .choice[aria-pressed="true"], .not-sure[aria-pressed="true"] {
   border-color: var(--me);
@@ -52,13 +58,22 @@
 }
 
 .moves { display: flex; flex-wrap: wrap; gap: 0.75rem; }
-.moves > button, .moves > :global(button) { min-height: 4rem; font-size: 1.35rem; }
-.not-sure { --symbol: 2.6rem; }
-.moves .go { margin-inline-start: auto; min-width: 13rem; }
+.moves > button { min-height: 4rem; font-size: 1.35rem; white-space: nowrap; }
+.moves .go { margin-inline-start: auto; min-width: min(13rem, 25vw); }
+.not-sure { --symbol: 2.4rem; }
 
+/* A phone that's upright has Next on a row of its own. */
 @media (max-width: 36rem) {
-  .heading h1 { font-size: 1.55rem; }
-  .choices { height: clamp(13rem, 36vh, 20rem); }
-  .moves > button { flex: 1 1 40%; min-height: 3.5rem; }
+  .heading, .choices { --other-rows: 18.75rem; }
+  .heading h1 { font-size: clamp(1.3rem, 6.4vw, 1.55rem); }
+  .moves > button { flex: 1 1 40%; min-height: 3.5rem; padding-inline: 0.4rem; font-size: 1.25rem; }
   .moves .go { flex-basis: 100%; }
+}
+
+/* A phone on its side. */
+@media (max-height: 32rem) and (min-width: 36.01rem) {
+  .heading, .choices { --heading-height: 3.75rem; --other-rows: 11.25rem; }
+  .heading h1 { font-size: 1.5rem; }
+  .choices { gap: 0.6rem; margin-block: 0.5rem 0.7rem; }
+  .moves > button { min-height: 3rem; padding-block: 0; }
 }

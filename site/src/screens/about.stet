@@ -6,8 +6,8 @@ pub view About() {
     <summary>"For family and helpers"</summary>
     <ul>
       <li>
-        <b>"Two answers make one firm."</b>
-        " Aphasia can turn a no into a yes, so each need is asked about twice, in other words and with the choices swapped."
+        <b>"Each need is asked twice."</b>
+        " Aphasia can turn a no into a yes, so an answer is firm only when it's given again, in other words and with the choices swapped."
       </li>
       <li>
         <b>"Mixed answers are not a no."</b>

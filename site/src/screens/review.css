@@ -4,7 +4,7 @@
   align-items: center;
   justify-content: center;
   gap: 0.5rem 2rem;
-  min-height: clamp(10rem, 26vh, 13rem);
+  min-height: clamp(7.5rem, 25svh, 13rem);
   padding: 0.8rem clamp(0.8rem, 3vw, 2rem);
   border: 3px dashed var(--tone);
   border-radius: 1.4rem;
@@ -18,5 +18,5 @@
 .footing { margin-top: 0.3rem; color: var(--tone); font-size: clamp(1rem, 2.4vw, 1.25rem); }
 
 @media (max-width: 36rem) {
-  .statement { flex-direction: column; min-height: 14rem; text-align: center; --symbol: 4.2rem; }
+  .statement { flex-direction: column; gap: 0; padding-block: 0.4rem; text-align: center; --symbol: 3.5rem; }
 }

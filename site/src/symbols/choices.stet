@@ -1,4 +1,4 @@
-// The drawings on the choices.
+// The drawings on the choices, and the signs that the other screens share.
 import ../needs { Need, Pace }
 import ../questions { Way, Wish }
 import ./drawing { Bust, Drawing, Figure, Shirt }
