@@ -99,6 +99,11 @@ pub fn Inquiry.add(edit self, opening: Opening, reply: Reply) -> Bool {
   claim if not result { identical(self, old self) }
   claim if result { @replies() == old @replies() + [reply] }
 
+  // A round's style is the one that its questions were really asked in.
+  claim if result {
+    @current_round() is some(round) and round.style.asks(reply.question.way)
+  }
+
   if @next_question(opening) != reply.question { return false }
   if @current_round() is some(latest) and latest.is_waiting() {
     @rounds[@rounds.size - 1].second = reply

@@ -84,3 +84,19 @@ test "tapping one side confirms nothing, however often the need is reopened" (si
 
   expect inquiry.replies().size == 16
 }
+
+test "whatever came before, meaning one thing twice after a fresh start makes it firm" (
+  earlier: List<Side?>,
+  wish: Wish,
+) {
+  var inquiry = Inquiry()
+  for side in earlier {
+    if inquiry.next_question(plain_opening) is none { inquiry.reopen() }
+    tap(edit inquiry, side)
+    expect inquiry.replies_that_count() <= 4
+  }
+
+  inquiry.reopen()
+  say(edit inquiry, [wish, wish])
+  expect inquiry.standing() == :firm(wish)
+}

@@ -48,5 +48,7 @@ pub fn confirmed_by(a: Reply, b: Reply) -> Wish? {
 }
 
 pub fn are_in_conflict(a: Reply, b: Reply) -> Bool {
+  claim result == (a.tapped is not none and b.tapped is not none and a.wish() != b.wish())
+
   a.wish() is some(one) and b.wish() is some(other) and one != other
 }

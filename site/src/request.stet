@@ -48,6 +48,15 @@ pub fn statements_in(form: Form, part: Part) -> List<Statement> {
     }
   }
 
+  // Someone whose latest two replies conflict is never listed as wanting no help.
+  claim every need: Need {
+    if part == :alone
+        and form.own.inquiry(need).rounds.last() is some(round)
+        and round.has_conflict() {
+      every statement in result { statement is :own(listed, _) and listed != need }
+    }
+  }
+
   form.statements().filter(statement => part_for(statement) == part)
 }
 
