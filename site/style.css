@@ -27,6 +27,9 @@ h1 { font-size: clamp(1.7rem, 4.6vw, 2.5rem); font-weight: 400; line-height: 1.2
 h1, h2, h3, p { margin: 0; }
 :focus-visible { outline: 4px solid #1d5fd1; outline-offset: 3px; }
 
+/* A screen's heading takes the focus only so that screen readers say it. */
+h1:focus-visible { outline: none; }
+
 .tint-shopping { --tint: #ffe2c7; }
 .tint-calls { --tint: #d6e9fb; }
 .tint-outings { --tint: #ddf0cd; }

@@ -1,17 +1,37 @@
-// Each screen has its own file and its own address.
-import calls { CallError }
+// Chooses the screen. Its name is in the query, and not the path, so that someone who comes back
+// to an open tab days later can reload it from any plain file host.
+import router
+import site
 import ./frame { Frame }
-import ./screens/home
-import ./screens/rest
-import ./screens/review
-import ./screens/sheet
-import ./screens/topic
-import ./screens/who
+import ./needs { Topic }
+import ./screens/home { Home }
+import ./screens/rest { RestScreen }
+import ./screens/review { ReviewScreen }
+import ./screens/sheet { RequestScreen }
+import ./screens/topic { TopicScreen }
+import ./screens/who { WhoScreen }
 import ./voice { BrowserSpeaker, Speaker }
+
+const config = site.Config { base: "./" }
 
 with Speaker = BrowserSpeaker {}
 
-view NotFound(_error: CallError) at else in Frame {
-  <title>"Not found"</title>
-  <h1>"This page is not here."</h1>
+view Page() {
+  live screen = router.query("screen") else "home"
+
+  <Frame><Screen key={@screen} name={@screen}/></Frame>
+}
+
+view Screen(name: Str) {
+  match name {
+    "who" => <WhoScreen/>
+    "review" => <ReviewScreen/>
+    "request" => <RequestScreen/>
+    "rest" => <RestScreen/>
+    else => if Topic.from_name(name) is some(topic) {
+      <TopicScreen topic={topic}/>
+    } else {
+      <Home/>
+    }
+  }
 }

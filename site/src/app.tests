@@ -10,11 +10,18 @@ test "the first screen offers three topics, with three needs in each" {
     == ["Calling the doctor", "Calling family", "Answering the phone"]
 }
 
-test "a wrong address has a way home" {
-  tab = open_tab("/nowhere")
-  expect tab.is_visible("This page is not here.")
-  tab.click("Home")
-  expect tab.is_visible("Shopping")
+test "a wrong address shows the first screen" {
+  expect heading(open_tab("/?screen=nowhere")) == "What help do you want?"
+}
+
+test "a screen opens at its top, and Back returns to the one before" {
+  tab = open_filled_form()
+  tab.resize(360, 640)
+  tab.click("See my request")
+  expect tab.bounding_box("Home").y >= 0.0
+  expect tab.is_focused(css("h1"))
+  tab.back()
+  expect heading(tab) == "What help do you want?"
 }
 
 test "the choices stay put from one question to the next, and nothing has to be scrolled to" {
@@ -57,7 +64,7 @@ test "no screen is wider than a small phone, even with a long name" {
   set_time_limit(120s)
   tab = open_filled_form()
   tab.resize(320, 640)
-  for address in ["/topic/calls", "/topic/shopping"] {
+  for address in ["/?screen=calls", "/?screen=shopping"] {
     tab.visit(address)
     tab.click("I am a helper")
     tab.type("Helper's name", "W".repeat(30))

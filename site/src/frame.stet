@@ -9,14 +9,18 @@ import ./voice
 pub view Frame(children: view()) {
   <div class="frame light">
     <header class="bar">
-      <a class="button tool home" href="/"><Icon name={icons.house}/><span>"Home"</span></a>
+      <a class="button tool home" href="?screen=home">
+        <Icon name={icons.house}/><span>"Home"</span>
+      </a>
       if sitting.answerer is some(answerer) { <Badge answerer={answerer}/> }
       <button class="tool" aria-pressed={voice.is_on} on.click={voice.toggle()}>
         <Icon name={if voice.is_on { icons.volume_2 } else { icons.volume_off }}/>
         <span>"Read aloud"</span>
       </button>
       if sitting.answerer is not none {
-        <a class="button tool" href="/rest"><Icon name={icons.coffee}/><span>"Rest"</span></a>
+        <a class="button tool" href="?screen=rest">
+          <Icon name={icons.coffee}/><span>"Rest"</span>
+        </a>
       }
     </header>
     <main>children()</main>
@@ -44,7 +48,7 @@ view Badge(answerer: Answerer) {
   <a
     class="button who"
     class.helper={answerer != :me}
-    href="/who"
+    href="?screen=who"
     aria-label="{label}. Change who is answering"
   >
     <Portrait shirt={if answerer == :me { :me } else { :helper }}/>

@@ -36,7 +36,7 @@ pub fn answer(tab: BrowserTab, labels: [Str]) {
 // Leaves the first screen open on a form with one statement of each kind, and with the person
 // answering.
 pub fn open_filled_form() -> BrowserTab {
-  tab = open_tab("/topic/shopping")
+  tab = open_tab("/?screen=shopping")
   be_helper(tab, "Sam")
   tab.click("Carrying bags: Needs help")
   hand_over(tab)

@@ -54,7 +54,7 @@ test "erasing takes two answers" {
   tab.click("Erase everything")
   tab.click("Erase them")
   tab.click("Empty the form")
-  expect heading(open_tab("/request")) == "Nothing to check yet."
+  expect heading(open_tab("/?screen=request")) == "Nothing to check yet."
 }
 
 test "tapping one spot twice erases nothing" {

@@ -19,7 +19,6 @@
 }
 .heading.short { height: auto; padding-block: 0.7rem; --symbol: 4.5rem; }
 .heading.tall { flex-direction: column; height: auto; padding-block: 2.5rem; text-align: center; --symbol: 10rem; }
-.heading h1 { outline: none; }
 
 .say-again { position: absolute; inset: auto auto -0.5rem -0.3rem; width: 3.2rem; padding: 0; border-radius: 50%; }
 .short .say-again { position: static; flex: none; }

@@ -42,7 +42,7 @@ test "a finished sentence is read whole" {
 test "the setting is kept, and the review is read aloud too" {
   tab = open_filled_form()
   tab.click("Read aloud")
-  tab.visit("/review")
+  tab.visit("/?screen=review")
   answer(tab, ["I had the stroke"])
   expect heard().last() == "I want help buying food."
 }

@@ -30,7 +30,7 @@ pub view Advising(topic: Topic, helper: Str) {
     }
   </ul>
   <div class="onward">
-    <a class="button go" href="/">"Go on" <Icon name={icons.arrow_right}/></a>
+    <a class="button go" href="?screen=home">"Go on" <Icon name={icons.arrow_right}/></a>
   </div>
 }
 

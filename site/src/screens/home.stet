@@ -1,5 +1,4 @@
 // The first screen, where the person picks a topic.
-import ../frame { Frame }
 import ../inquiry { Standing }
 import ../needs { Topic }
 import ../saved
@@ -8,11 +7,11 @@ import ../symbols/subjects { NeedSymbol, TopicSymbol }
 import ../voice { Spoken }
 import ./about { About }
 
-pub view Home() at "/" in Frame {
+pub view Home() {
   <title>"My support request"</title>
   <hgroup class="lead">
     <p class="eyebrow">"Support at home after a stroke"</p>
-    <h1>"What " <b>"help"</b> " do you want?"</h1>
+    <h1 tabindex="-1" autofocus>"What " <b>"help"</b> " do you want?"</h1>
     <p>"Pick any picture. We ask twice, to be sure."</p>
   </hgroup>
   <Spoken text="What help do you want? Shopping. Calls. Outings."/>
@@ -27,13 +26,17 @@ view Onward() {
   live left = saved.form.unreviewed().size
 
   <div class="onward">
-    <a class="button" class.go={@left > 0} href="/review"><Tick/>"Check my request"</a>
-    <a class="button" class.go={@left == 0} href="/request"><Letter/>"See my request"</a>
+    <a class="button" class.go={@left > 0} href="?screen=review"><Tick/>"Check my request"</a>
+    <a class="button" class.go={@left == 0} href="?screen=request"><Letter/>"See my request"</a>
   </div>
 }
 
 view TopicCard(topic: Topic) {
-  <a class="topic tint-{topic.name}" href="/topic/{topic.name}" aria-labelledby="name-{topic.name}">
+  <a
+    class="topic tint-{topic.name}"
+    href="?screen={topic.name}"
+    aria-labelledby="name-{topic.name}"
+  >
     <div class="cover">
       <TopicSymbol topic={topic}/>
       <h2 id="name-{topic.name}">{topic.label}</h2>

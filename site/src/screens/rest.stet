@@ -1,12 +1,11 @@
 // Ends a sitting. Nothing has to be finished in one go.
-import ../frame { Frame }
 import ../saved
 import ../sitting
 import ../stage { Heading }
 import ../symbols/choices { Cup }
 import ../wording { Phrase }
 
-pub view RestScreen() at "/rest" in Frame {
+pub view RestScreen() {
   task end_sitting { sitting.end() }
 
   <title>"Take a rest"</title>
@@ -20,5 +19,5 @@ pub view RestScreen() at "/rest" in Frame {
       "Your answers stay on this device. Come back any day."
     }
   </p>
-  <div class="onward"><a class="button go" href="/">"Carry on"</a></div>
+  <div class="onward"><a class="button go" href="?screen=home">"Carry on"</a></div>
 }

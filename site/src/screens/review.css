@@ -12,7 +12,7 @@
   --symbol: clamp(3.5rem, min(15vh, 12vw), 8rem);
 }
 .statement.tone-firm { border-style: solid; }
-.statement h1 { outline: none; font-size: clamp(1.5rem, 3.8vw, 2.4rem); overflow-wrap: anywhere; }
+.statement h1 { font-size: clamp(1.5rem, 3.8vw, 2.4rem); overflow-wrap: anywhere; }
 
 .count { color: var(--soft-ink); font-size: 1rem; }
 .footing { margin-top: 0.3rem; color: var(--tone); font-size: clamp(1rem, 2.4vw, 1.25rem); }

@@ -1,7 +1,6 @@
 // The person goes through their request, one statement at a time.
 import icons { Icon }
 import ../form { Verdict }
-import ../frame { Frame }
 import ../lines { StatementSymbols, tone }
 import ../needs { Topic }
 import ../saved
@@ -12,7 +11,7 @@ import ../symbols/choices { Cross, Letter, Portrait, Tick, TurnBack }
 import ../wording { Phrase, footing, stating }
 import ./who { AskWho }
 
-pub view ReviewScreen() at "/review" in Frame {
+pub view ReviewScreen() {
   <title>"Check my request"</title>
   if saved.form.statements().is_empty() {
     <NothingYet/>
@@ -106,13 +105,15 @@ view Finished(on.resume, on.restart) {
   }
   <div class="onward">
     for topic in @unfinished {
-      <a class="button" href="/topic/{topic.name}">"More questions: {topic.label}"</a>
+      <a class="button" href="?screen={topic.name}">"More questions: {topic.label}"</a>
     }
     <button class="quiet" on.click={if @left == 0 { on.restart() } else { on.resume() }}>
       <Icon name={icons.rotate_ccw}/>
       if @left == 0 { "Check again" } else { "Check the rest" }
     </button>
-    <a class="button go" href="/request">"See my request" <Icon name={icons.arrow_right}/></a>
+    <a class="button go" href="?screen=request">
+      "See my request" <Icon name={icons.arrow_right}/>
+    </a>
   </div>
 }
 
@@ -120,7 +121,7 @@ pub view NothingYet() {
   <Heading phrase={Phrase { bold: "Nothing", after: " to check yet." }} size={:tall}>
     <Letter/>
   </Heading>
-  <div class="onward"><a class="button go" href="/">"Pick a picture"</a></div>
+  <div class="onward"><a class="button go" href="?screen=home">"Pick a picture"</a></div>
 }
 
 view NotForHelpers() {

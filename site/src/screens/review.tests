@@ -62,5 +62,5 @@ test "a helper has to hand over before the review" {
 }
 
 test "an empty form has nothing to check" {
-  expect heading(open_tab("/review")) == "Nothing to check yet."
+  expect heading(open_tab("/?screen=review")) == "Nothing to check yet."
 }

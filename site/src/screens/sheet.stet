@@ -1,7 +1,6 @@
 // The request as a sheet to show, print or copy.
 import icons { Icon }
 import locale
-import ../frame { Frame }
 import ../lines { Line }
 import ../needs { Need }
 import ../questions { Layout, Reply, Side }
@@ -11,7 +10,7 @@ import ../statements { Statement }
 import ../wording { asking, choice_label }
 import ./review { NothingYet }
 
-pub view RequestScreen() at "/request" in Frame {
+pub view RequestScreen() {
   var shows_replies = false
 
   <title>{request.title(saved.name)}</title>
@@ -54,11 +53,13 @@ view Sheet(shows_replies: Bool) {
   live notes = request.notes(saved.form)
 
   <article>
-    <h1>{request.title(saved.name)}</h1>
+    <h1 tabindex="-1" autofocus>{request.title(saved.name)}</h1>
     <p class="preface">{request.preface}</p>
     <div class="checked" class.draft={@is_draft}>
       <p>{request.review_status(saved.form)}</p>
-      if @is_draft { <a class="button go" href="/review">"Check my request"</a> }
+      if @is_draft {
+        <a class="button go" href="?screen=review">"Check my request"</a>
+      }
     </div>
     for part in Part.all { <PartSection part={part} shows_replies={shows_replies}/> }
     if not @notes.is_empty() {

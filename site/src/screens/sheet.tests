@@ -81,5 +81,5 @@ test "a printout has the draft's warning, but no buttons" {
 }
 
 test "an empty form has no request" {
-  expect heading(open_tab("/request")) == "Nothing to check yet."
+  expect heading(open_tab("/?screen=request")) == "Nothing to check yet."
 }

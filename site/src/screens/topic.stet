@@ -1,7 +1,6 @@
 // A topic's questions, one at a time, and then where they've left things.
 import icons { Icon }
 import ../form { Step }
-import ../frame { Frame }
 import ../lines { Line }
 import ../needs { Need, Topic }
 import ../questions { Reply }
@@ -15,7 +14,7 @@ import ./advising { Advising }
 import ./asking { AskAboutNeed, AskHowOften }
 import ./who { AskWho }
 
-pub view TopicScreen(topic: Topic) at "/topic/{topic}" in Frame {
+pub view TopicScreen(topic: Topic) {
   <title>{topic.label}</title>
   match sitting.answerer {
     none => <AskWho/>
@@ -87,7 +86,7 @@ view Summary(topic: Topic, on.ask_again: Need?) {
     }
   </ul>
   <div class="onward">
-    <a class="button go" href="/">"Go on" <Icon name={icons.arrow_right}/></a>
+    <a class="button go" href="?screen=home">"Go on" <Icon name={icons.arrow_right}/></a>
   </div>
 }
 

@@ -1,6 +1,5 @@
 // Asks who is answering.
 import router
-import ../frame { Frame }
 import ../sitting
 import ../stage { Choice, Choices, Heading, Moves }
 import ../symbols/choices { Portrait, Together }
@@ -8,9 +7,9 @@ import ../wording { Phrase }
 
 type Role = me | helper
 
-pub view WhoScreen() at "/who" in Frame {
+pub view WhoScreen() {
   <title>"Who is answering?"</title>
-  <AskWho on.done={router.return_to("/")}/>
+  <AskWho on.done={router.replace("?screen=home")}/>
 }
 
 pub view AskWho(on.done) {

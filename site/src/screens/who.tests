@@ -24,7 +24,7 @@ test "half an hour with no answer ends the sitting" {
 }
 
 test "a helper's answers leave the person's questions unanswered" {
-  tab = open_tab("/topic/shopping")
+  tab = open_tab("/?screen=shopping")
   be_helper(tab, "Sam")
   expect tab.texts(css(".who")) == ["Helper: Sam"]
   tab.click("Buying food: Needs help")
@@ -37,7 +37,7 @@ test "a helper's answers leave the person's questions unanswered" {
 }
 
 test "a helper who comes back finds their own answers, and another helper doesn't" {
-  tab = open_tab("/topic/outings")
+  tab = open_tab("/?screen=outings")
   be_helper(tab, "Sam")
   tab.click("Taking the bus: Needs help")
   tab.click("Going for a walk: Needs help")
