@@ -91,7 +91,7 @@ fn stating_advice(advice: Advice) -> Phrase {
 // How much weight a reader should give to a statement.
 pub table footing(statement: Statement) -> Str {
   :own(_, :firm(_))           => "Firm. I said this twice, in two ways."
-  :own(_, :open(:asked_once)) => "Not settled. I was asked only once."
+  :own(_, :open(:asked_once)) => "Not settled. It needs a second answer."
   :own(_, :open(:mixed))      => "Not settled. My answers did not match."
   :own(_, :open(:unsure))     => "Not settled. I was not sure."
   :own(_, :open(:reopened))   => "Not settled. I want to answer again."

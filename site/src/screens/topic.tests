@@ -100,7 +100,7 @@ test "asking again reopens a firm answer, but carries on with one that was only 
   tab.click("Ask again about taking the bus")
   answer(tab, ["with help", "Skip"])
   expect footings(tab) == [
-    "Not settled. I was asked only once.",
+    "Not settled. It needs a second answer.",
     "Firm. I said this twice, in two ways.",
     "Not answered yet.",
   ]
