@@ -1,5 +1,5 @@
 import test_tabs { BrowserTab, css, open_tab }
-import ../helpers { answer, heading, open_filled_form }
+import ../helpers { answer, be_helper, heading, open_filled_form }
 
 with test_tabs
 
@@ -82,4 +82,19 @@ test "a printout has the draft's warning, but no buttons" {
 
 test "an empty form has no request" {
   expect heading(open_tab("/?screen=request")) == "Nothing to check yet."
+}
+
+test "a helper's words and picture follow what they chose" {
+  tab = open_tab("/?screen=outings")
+  be_helper(tab, "Jo")
+  tab.click("Taking the bus: Needs help")
+  tab.click("Going for a walk: Manages alone")
+  tab.visit("/?screen=request")
+  expect part(tab, "helpers") == [
+    "My helper Jo thinks I need help taking the bus.",
+    "My helper Jo thinks I can go for a walk on my own.",
+  ]
+  expect tab.texts(css(".line:has(.paint-helper) .says"))
+    == ["My helper Jo thinks I need help taking the bus."]
+  expect tab.texts(css("h2")) == ["What helpers think", "Notes from the form"]
 }

@@ -114,3 +114,23 @@ test "how often can be asked again" {
   answer(tab, ["Every day"])
   expect statements(tab)[3] == "Help with calls: every day."
 }
+
+test "in every style, the choice that's drawn with a helper or a tick is the one that means help" {
+  with_help = css(".choice:has(.paint-helper, .paint-green)")
+  tab = open_topic("Outings")
+  var labels = List<Text>()
+  for round in 0..3 {
+    for question in 0..2 {
+      labels += tab.texts(with_help)
+      answer(tab, [with_help])
+      if round == 0 and question == 0 { answer(tab, ["Skip", "Skip"]) }
+    }
+
+    if round == 0 { answer(tab, ["Every day"]) }
+    expect statements(tab)[0] == "I want help taking the bus."
+    tab.click("Ask again about taking the bus")
+  }
+
+  expect labels
+    == ["Yes", "With a helper", "with help", "Help, please", "Me and a helper", "With a helper"]
+}
