@@ -40,8 +40,9 @@ needs, new needs begin in the guided style.
 ## The rules, and what's proved
 
 **Two agreeing answers, asked in different ways.** It's proved that after any series of steps, a need
-is firm only if the person gave that answer twice, to two kinds of question. It's also proved that an
-answer and its recheck that agree do make it firm. That the kinds have different words is only tested.
+is firm only if the person gave that answer twice, to two kinds of question. It's also proved that a
+round whose two answers agree is firm. That each reply reaches its round, and that the kinds have
+different words and the right drawings, is only tested.
 
 **One position confirms nothing.** It's proved that a need never becomes firm while all of the
 person's replies about it are in one position, and that reviewing a statement never makes a need
@@ -54,8 +55,9 @@ helpers' part of the request and nowhere else. The label's wording, and passing 
 are only tested. The page has to take people's word for who they are, and anyone can erase the whole form.
 
 **Conflicting replies are never a refusal.** It's proved that while a need's latest round is in
-conflict, the need is not settled, and isn't listed as something to do alone. A first conflict is always
-followed by another kind of question, and no need that's been answered is left out of the request.
+conflict, the need is not settled, and isn't listed as something to do alone. It's also proved that after
+a first conflict the need's next question is of another kind, and that no need that's been answered is
+left out of the request's parts.
 
 The order of the questions, saving, the review's screens, and the request's words and notes are only
 tested. The tests check what's given to the voice, but nobody has listened to it.
