@@ -2,6 +2,8 @@
 // to an open tab days later can reload it from any plain file host.
 import router
 import site
+import ./form { Form }
+import ./saved
 import ./frame { Frame }
 import ./needs { Topic }
 import ./screens/home { Home }
@@ -13,6 +15,10 @@ import ./screens/who { WhoScreen }
 import ./voice { BrowserSpeaker, Speaker }
 
 const config = site.Config { base: "./" }
+
+// No screen can go around `saved.apply`, which only takes a step as whoever is answering.
+claim never uses Form.apply except [saved.apply]
+claim never uses Storage.set except [saved.apply, saved.set_name, saved.erase, voice.toggle]
 
 with Speaker = BrowserSpeaker {}
 

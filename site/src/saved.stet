@@ -2,6 +2,7 @@
 import json { Json }
 import storage
 import ./form { Answerer, Form, Step }
+import ./sitting
 
 const key = "support-request"
 
@@ -16,7 +17,17 @@ pub live is_unreadable = @slot.is_unreadable
 
 pub fn set_name(typed: Str) { @slot.change(saved => saved.name = typed) }
 
-pub fn apply(by: Answerer, step: Step) { @slot.change(saved => saved.form.apply(by, step)) }
+pub fn apply(by: Answerer, step: Step) {
+  // The form's own claims trust `by`, so each caller has to show that it's who is really answering.
+  proved require sitting.answerer == by
+
+  @slot.change(saved => {
+    claim before Form.apply(_, taken_by, taken) { taken_by == by and taken == step }
+    claim Form.apply.calls.size == 1
+
+    saved.form.apply(by, step)
+  })
+}
 
 pub fn erase() {
   @slot.set(Saved { form: Form() })

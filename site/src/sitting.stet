@@ -11,18 +11,30 @@ var steps_taken = 0
 
 pub live is_helper = @answerer is some(:helper(_))
 
-pub fn begin_as_me() { @answerer = :me }
+pub fn begin_as_me() {
+  claim @answerer == :me
+
+  @answerer = :me
+}
 
 // A helper who comes back is the same helper, however they type their name this time.
 pub fn begin_as_helper(typed: Str) {
+  claim @answerer is some(:helper(_))
+
   name = unicode.trim(typed)
   known = saved.form.advice.first_where(it => unicode.name_key(it.helper) == unicode.name_key(name))
   @answerer = :helper(if known is some(advice) { advice.helper } else { name })
 }
 
-pub fn end() { @answerer = none }
+pub fn end() {
+  claim @answerer is none
+
+  @answerer = none
+}
 
 pub fn take_step(step: Step) {
+  claim old @answerer is none or saved.apply(step: step) called
+
   by = @answerer else return
   saved.apply(by, step)
   @steps_taken += 1

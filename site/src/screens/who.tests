@@ -1,5 +1,5 @@
 import test_tabs { css, open_tab, wait }
-import ../helpers { answer, be_helper, hand_over, heading, open_topic }
+import ../helpers { answer, be_helper, hand_over, heading, open_topic, statements }
 
 with test_tabs
 
@@ -50,4 +50,46 @@ test "a helper who comes back finds their own answers, and another helper doesn'
   be_helper(tab, "")
   expect tab.texts(css(".who")) == ["Helper"]
   expect tab.texts(css("main [aria-pressed=true]")) == ["No answer", "No answer", "No answer"]
+}
+
+test "a helper's answers are labeled as a helper's, whatever name they give or leave out" {
+  (typed, badge, subject) = each(
+    ("Sam", "Helper: Sam", "My helper Sam"),
+    ("Me", "Helper: Me", "My helper Me"),
+    ("", "Helper", "A helper"),
+    ("  ", "Helper", "A helper"),
+  )
+
+  tab = open_tab("/?screen=calls")
+  be_helper(tab, typed)
+  tab.click("Calling the doctor: Needs help")
+  tab.click("Calling family: Manages alone")
+  expect tab.texts(css(".who.helper")) == [badge]
+  tab.click("Go on")
+  expect tab.count(css(".mark")) == 0
+  tab.click("See my request")
+  expect tab.texts(css("h2")) == ["What helpers think", "Notes from the form"]
+  expect statements(tab) == [
+    "{subject} thinks I need help calling the doctor.",
+    "{subject} thinks I can call family on my own.",
+  ]
+}
+
+test "the person and two helpers can answer in three tabs at once, and each keeps their own" {
+  person = open_topic("Calls")
+  (sam, unnamed) = (open_tab("/?screen=calls"), open_tab("/?screen=calls"))
+  be_helper(sam, "Sam")
+  be_helper(unnamed, "")
+  person.click("Yes")
+  sam.click("Calling the doctor: Manages alone")
+  person.click("Next")
+  unnamed.click("Calling the doctor: Needs help")
+  answer(person, ["Skip", "Skip", "With a helper"])
+  sam.click("Calling family: Needs help")
+  expect statements(open_tab("/?screen=request")) == [
+    "I want help calling the doctor.",
+    "My helper Sam thinks I can call the doctor on my own.",
+    "A helper thinks I need help calling the doctor.",
+    "My helper Sam thinks I need help calling family.",
+  ]
 }
