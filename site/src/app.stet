@@ -12,6 +12,7 @@ import ./screens/review { ReviewScreen }
 import ./screens/sheet { RequestScreen }
 import ./screens/topic { TopicScreen }
 import ./screens/who { WhoScreen }
+import ./sitting { BrowserClock, WallClock }
 import ./voice { BrowserSpeaker, Speaker }
 
 const config = site.Config { base: "./" }
@@ -20,7 +21,7 @@ const config = site.Config { base: "./" }
 claim never uses Form.apply except [saved.apply]
 claim never uses Storage.set except [saved.apply, saved.set_name, saved.erase, voice.toggle]
 
-with Speaker = BrowserSpeaker {}
+with Speaker = BrowserSpeaker {}, WallClock = BrowserClock {}
 
 view Page() {
   live screen = router.query("screen") else "home"

@@ -1,0 +1,107 @@
+import clock { FakeClock }
+import test_tabs { BrowserTab, css, open_tab, wait }
+import ./helpers { answer, be_helper, heading }
+
+with test_tabs
+
+// Has the page read the test's own clock, which can jump.
+type JumpingClock {}
+
+JumpingClock is WallClock {
+  fn now(self) -> Moment { Clock.now() }
+}
+
+const anyone: List<Answerer> = [:me, :helper("Sam"), :helper("")]
+
+fn open_sitting(who: Answerer) -> BrowserTab {
+  tab = open_tab("/?screen=calls")
+  match who {
+    :me => answer(tab, ["I had the stroke"])
+    :helper(name) => be_helper(tab, name)
+  }
+
+  expect is_sitting(tab)
+  tab
+}
+
+fn give_an_answer(tab: BrowserTab, who: Answerer) {
+  if who == :me { answer(tab, ["Yes"]) } else { tab.click("Calling family: Needs help") }
+}
+
+fn is_sitting(tab: BrowserTab) -> Bool { tab.is_visible(css(".who")) }
+
+test "anyone's sitting ends after half an hour, counted from their last answer" {
+  (who, gives_an_answer) = (anyone[each(0..3)], each(false, true))
+  tab = open_sitting(who)
+  if gives_an_answer {
+    wait(20m)
+    give_an_answer(tab, who)
+  }
+
+  wait(30m - 1s)
+  expect is_sitting(tab)
+  wait(2s)
+  expect heading(tab) == "Who is answering?"
+}
+
+test "the half hour runs on every screen, and in a hidden tab" {
+  tab = open_sitting(anyone[each(0..3)])
+  tab.click("Home")
+  tab.hide()
+  wait(31m)
+  tab.show()
+  expect not is_sitting(tab)
+}
+
+test "a rest or a reload ends anyone's sitting" {
+  tab = open_sitting(anyone[each(0..3)])
+  if each(true, false) {
+    tab.click("Rest")
+    tab.back()
+  } else {
+    tab.reload()
+  }
+
+  expect heading(tab) == "Who is answering?"
+}
+
+test "the time that the device spends asleep counts toward the half hour"
+    with Clock = FakeClock.new(), WallClock = JumpingClock {} {
+  tab = open_sitting(anyone[each(0..3)])
+  Clock.jump_after(1s, 20m)
+  wait(9m)
+  expect is_sitting(tab)
+
+  // The test's clock moves on at the end of each wait, and the page then has 5 seconds to notice.
+  wait(1m)
+  wait(5s)
+  expect heading(tab) == "Who is answering?"
+}
+
+test "a tap that comes just as the device wakes isn't saved for whoever had it before"
+    with Clock = FakeClock.new(), WallClock = JumpingClock {} {
+  who = anyone[each(0..3)]
+  tab = open_sitting(who)
+  Clock.jump_after(1s, 8h)
+  wait(2s)
+  give_an_answer(tab, who)
+  expect heading(tab) == "Who is answering?"
+  expect heading(open_tab("/?screen=request")) == "Nothing to check yet."
+}
+
+test "setting the date back doesn't lengthen a sitting"
+    with Clock = FakeClock.new(), WallClock = JumpingClock {} {
+  tab = open_sitting(anyone[each(0..3)])
+  Clock.jump_after(1s, -8h)
+  wait(30m + 1s)
+  expect heading(tab) == "Who is answering?"
+}
+
+test "a sitting that begins long after the last one gets its own half hour" {
+  tab = open_sitting(:helper("Sam"))
+  wait(2h)
+  answer(tab, ["I had the stroke"])
+  wait(29m)
+  answer(tab, ["Yes"])
+  expect heading(tab) == "Do you want help calling family?"
+}
