@@ -47,14 +47,27 @@ fn Answers.opening(self, need: Need) -> Opening {
   Opening { style, help_side: if turn % 2 == 0 { Side.first } else { Side.second } }
 }
 
+pub fn Answers.next_question(self, need: Need) -> Question? {
+  @inquiry(need).next_question(@opening(need))
+}
+
 // The questions that are due in a topic. The need that has had the fewest replies comes first,
 // which puts other questions between an answer and its recheck.
 pub fn Answers.prompts(self, topic: Topic) -> List<Prompt> {
+  // It offers every question that's due, and none whose reply would be turned away.
+  claim every need: Need {
+    if need.topic == topic and @next_question(need) is some(question) {
+      result.has(:about(need, question))
+    }
+  }
+
+  claim every prompt in result {
+    if prompt is :about(need, question) { @next_question(need) == question }
+  }
+
   var prompts = List<Prompt>()
   for need in topic.needs().sorted_by(need => @inquiry(need).replies_that_count()) {
-    if @inquiry(need).next_question(@opening(need)) is some(question) {
-      prompts.push(:about(need, question))
-    }
+    if @next_question(need) is some(question) { prompts.push(:about(need, question)) }
   }
 
   if @wants_help_with(topic) and not @paces.has(topic) { prompts.push(:how_often(topic)) }
@@ -70,18 +83,14 @@ pub fn Answers.is_unfinished(self, topic: Topic) -> Bool {
 // until nothing more is due, so that a conflict never looks like a step back.
 pub fn Answers.percent_done(self, topic: Topic) -> Int {
   halves = topic.needs().sum(need => {
-    inquiry = @inquiry(need)
-    if inquiry.next_question(@opening(need)) is none {
-      2
-    } else {
-      min(inquiry.replies_that_count(), 1)
-    }
+    if @next_question(need) is none { 2 } else { min(@inquiry(need).replies_that_count(), 1) }
   })
 
   halves * 50 / topic.needs().size
 }
 
 pub fn Answers.add_reply(edit self, need: Need, reply: Reply) -> Bool {
+  claim result == ((old self).next_question(need) == reply.question)
   claim @inquiry(need).replies()
     == (old self).inquiry(need).replies() + if result { [reply] } else { [] }
   claim every other: Need {

@@ -62,6 +62,13 @@ pub fn Form.unreviewed(self) -> List<Statement> {
   @statements().filter(statement => @verdict(statement) is none)
 }
 
+pub spec fn could_change(step: Step, need: Need) -> Bool {
+  match step {
+    :reply(about, _) | :reopen(about) | :review(:own(about, _), :change) => about == need
+    else => false
+  }
+}
+
 // A step that isn't this answerer's to take does nothing.
 pub fn Form.apply(edit self, by: Answerer, step: Step) {
   // A helper can't touch the person's answers, and all that they add is under their own name.
@@ -79,6 +86,24 @@ pub fn Form.apply(edit self, by: Answerer, step: Step) {
       is_given = by == :me and step == :reply(need, reply)
       if @own.inquiry(need).holds(reply) { is_given or (old @own).inquiry(need).holds(reply) }
     }
+  }
+
+  // Their reply to a question that's due is always recorded, and no reply is ever lost.
+  claim every need: Need {
+    earlier = (old @own).inquiry(need).replies()
+    if by == :me
+        and step is :reply(about, reply)
+        and about == need
+        and (old @own).next_question(need) == reply.question {
+      @own.inquiry(need).replies() == earlier + [reply]
+    } else {
+      @own.inquiry(need).replies() == earlier
+    }
+  }
+
+  // A need stays as it is until the person answers it, or asks to change it.
+  claim every need: Need {
+    (by == :me and could_change(step, need)) or @own.inquiry(need) == (old @own).inquiry(need)
   }
 
   // Only the person reviews, and each step of theirs reviews no more than the statement it names.

@@ -84,6 +84,12 @@ pub fn Inquiry.next_question(self, opening: Opening) -> Question? {
 
   claim if @standing() is :firm(_) { result is none }
 
+  // Short of that, the questions stop when two rounds are over, and no sooner.
+  claim if @standing() is not :firm(_) {
+    is_waiting = @current_round() is some(round) and round.is_waiting()
+    (result is none) == (@rounds.size >= @set_aside + 2 and not is_waiting)
+  }
+
   if @current_round() is some(latest) {
     if latest.is_waiting() { return latest.recheck() }
     if latest.confirmed() is not none or @rounds.size - @set_aside >= rounds_per_try { return none }
@@ -104,6 +110,15 @@ pub fn Inquiry.add(edit self, opening: Opening, reply: Reply) -> Bool {
     @current_round() is some(round) and round.style.asks(reply.question.way)
   }
 
+  // A reply completes the round that's waiting for it, and otherwise begins a new one.
+  claim if result {
+    if old @current_round() is some(waiting) and waiting.is_waiting() {
+      @current_round() == Round { ..waiting, second: reply }
+    } else {
+      @current_round() is some(round) and round.first == reply and round.second is none
+    }
+  }
+
   if @next_question(opening) != reply.question { return false }
   if @current_round() is some(latest) and latest.is_waiting() {
     @rounds[@rounds.size - 1].second = reply
@@ -117,6 +132,7 @@ pub fn Inquiry.add(edit self, opening: Opening, reply: Reply) -> Bool {
 pub fn Inquiry.reopen(edit self) {
   claim @standing() is :not_asked | :open(:reopened)
   claim identical(@rounds, old @rounds)
+  claim @current_round() is none
 
   @set_aside = @rounds.size
 }

@@ -1,7 +1,7 @@
 // What holds over a whole form, however many steps and sittings it takes.
-import ./form { Answerer, Form, Step }
+import ./form { Answerer, Form, Step, could_change }
 import ./needs { Need }
-import ./questions { Reply, Side }
+import ./questions { Reply, Side, Wish, opposite }
 
 // One spot on the screen falls on one of two choices that are side by side, and on one of two that
 // are stacked.
@@ -55,4 +55,37 @@ pub fn fill_in(steps: [(Answerer, Step)]) -> Form {
   }
 
   form
+}
+
+// The person taps the choice that means `wish`, in the question that's due.
+fn say(edit form: Form, need: Need, wish: Wish, at: Moment) {
+  question = form.own.next_question(need) else return
+  tapped = if wish == :help { question.help_side } else { opposite(question.help_side) }
+  form.apply(:me, :reply(need, Reply { question, tapped, at }))
+}
+
+// Starts a need afresh in any form, and answers it twice, with other steps in between.
+pub fn answer_twice(
+  edit form: Form,
+  need: Need,
+  first: Wish,
+  between: [(Answerer, Step)],
+  second: Wish,
+  at: Moment,
+) {
+  proved require every (by, step) in between { by != :me or not could_change(step, need) }
+
+  // Two answers that agree are always heard, and two that don't always leave the need open.
+  claim form.own.standing(need) == if first == second { :firm(first) } else { :open(:mixed) }
+
+  form.apply(:me, :reopen(need))
+  say(edit form, need, first, at)
+  spec after_one = form.own.inquiry(need)
+  for (by, step) in between {
+    invariant form.own.inquiry(need) == after_one
+
+    form.apply(by, step)
+  }
+
+  say(edit form, need, second, at)
 }
