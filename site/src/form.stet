@@ -36,7 +36,7 @@ pub fn Form.statements(self) -> List<Statement> {
   // What's put in the person's mouth comes from their own answers alone.
   claim every statement in result {
     match statement {
-      :own(need, standing) => standing == @own.standing(need)
+      :own(need, standing) => standing == @own.standing(need) and standing != :not_asked
       :pace(topic, pace) => @own.pace(topic) == pace
       :advice(advice) => @advice.has(advice)
     }
@@ -59,6 +59,11 @@ pub fn Form.verdict(self, statement: Statement) -> Verdict? {
 }
 
 pub fn Form.unreviewed(self) -> List<Statement> {
+  claim every statement: Statement {
+    is_reviewed = any review in @reviews { review.statement == statement }
+    result.has(statement) == (@statements().has(statement) and not is_reviewed)
+  }
+
   @statements().filter(statement => @verdict(statement) is none)
 }
 
@@ -121,6 +126,20 @@ pub fn Form.apply(edit self, by: Answerer, step: Step) {
     }
   }
 
+  // The person's verdict on a statement in their request is never ignored.
+  claim if by == :me and step is :review(statement, verdict) and old @statements().has(statement) {
+    match (verdict, statement) {
+      (:keep, _) => identical(@own, old @own) and @verdict(statement) == :keep
+      (:change, :own(need, _)) => @own.standing(need) == :open(:reopened)
+      (:change, :pace(topic, _)) => @own.pace(topic) is none
+      (:change, :advice(_)) => @verdict(statement) == :change
+    }
+  }
+
+  // A statement that leaves the request takes its review with it, and is checked again if it
+  // returns.
+  claim every review in @reviews { @statements().has(review.statement) }
+
   match (by, step) {
     (:me, :reply(need, reply)) => _ = @own.add_reply(need, reply)
     (:me, :reopen(need)) => @own.reopen(need)
@@ -135,9 +154,12 @@ pub fn Form.apply(edit self, by: Answerer, step: Step) {
   @reviews.retain(review => current.has(review.statement))
 }
 
+// Another tab may have reviewed the statement already, and then the later verdict stands.
 fn Form.review(edit self, statement: Statement, verdict: Verdict) {
-  if not @unreviewed().has(statement) { return }
-  @reviews.push(review_after(statement, verdict))
+  if not @statements().has(statement) { return }
+  review = review_after(statement, verdict)
+  @reviews.retain(it => it.statement != review.statement)
+  @reviews.push(review)
   if verdict == :keep { return }
 
   match statement {

@@ -105,3 +105,13 @@ test "advice that the person disagrees with stays, beside their verdict" {
   expect form.statements() == [statement]
   expect form.verdict(statement) == :change
 }
+
+test "of two verdicts on one statement, the later stands" {
+  var form = Form()
+  form.apply(sam, :advise(:bus, :help))
+  statement = form.statements()[0]
+  (earlier, later) = each((Verdict.keep, Verdict.change), (Verdict.change, Verdict.keep))
+  form.apply(:me, :review(statement, earlier))
+  form.apply(:me, :review(statement, later))
+  expect form.verdict(statement) == later
+}

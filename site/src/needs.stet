@@ -32,4 +32,8 @@ pub Topic is Json
 pub Need is Json
 pub Pace is Json
 
-pub fn Topic.needs(self) -> List<Need> { Need.all.filter(need => need.topic == self) }
+pub fn Topic.needs(self) -> List<Need> {
+  claim every need: Need { result.has(need) == (need.topic == self) }
+
+  Need.all.filter(need => need.topic == self)
+}

@@ -14,7 +14,7 @@ pub type Statement is Json = own(Need, Standing) | pace(Topic, Pace) | advice(Ad
 pub fn own_statements(answers: Answers, topic: Topic) -> List<Statement> {
   claim every statement in result {
     match statement {
-      :own(need, standing) => standing == answers.standing(need)
+      :own(need, standing) => standing == answers.standing(need) and standing != :not_asked
       :pace(about, pace) => answers.pace(about) == pace
       :advice(_) => false
     }

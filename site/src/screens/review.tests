@@ -64,3 +64,21 @@ test "a helper has to hand over before the review" {
 test "an empty form has nothing to check" {
   expect heading(open_tab("/?screen=review")) == "Nothing to check yet."
 }
+
+test "Change it is heard, even if another tab has just kept the same statement" {
+  tab = open_filled_form()
+  tab.click("Check my request")
+
+  // Another browser keeps the first statement, and its save reaches this tab without a word, as it
+  // does a tab that's frozen.
+  other = open_tab("/", browser: "other")
+  other.store(:local, "support-request", tab.stored(:local, "support-request"))
+  other.click("Check my request")
+  answer(other, ["I had the stroke", "Keep it"])
+  tab.store(:local, "support-request", other.stored(:local, "support-request"), is_heard: false)
+
+  expect heading(tab) == "I want help buying food."
+  answer(tab, ["Change it"])
+  tab.click("Home")
+  expect tab.texts(css(".mark")) == ["Not settled", "On my own", "Not settled"]
+}
