@@ -85,6 +85,12 @@ pub fn Form.apply(edit self, by: Answerer, step: Step) {
   claim every advice in old @advice { by == :helper(advice.helper) or @advice.has(advice) }
   claim if by == :me { @advice == old @advice }
 
+  // What a helper says is recorded as they said it, and leaves what they said of other needs.
+  claim if by is :helper(name) and step is :advise(need, wish) {
+    @advice_from(name, need) == wish
+      and every advice in old @advice { advice.need == need or @advice.has(advice) }
+  }
+
   // The only reply that's ever recorded is the one that the person has just given.
   claim every need: Need {
     every reply: Reply {
@@ -139,6 +145,20 @@ pub fn Form.apply(edit self, by: Answerer, step: Step) {
   // A statement that leaves the request takes its review with it, and is checked again if it
   // returns.
   claim every review in @reviews { @statements().has(review.statement) }
+
+  // Otherwise only the person can undo a review, so a helper can't erase their "I disagree".
+  claim every review in old @reviews {
+    @reviews.has(review)
+      or not @statements().has(review.statement)
+      or (by == :me and step is :review(_, _) | :restart_review)
+  }
+
+  // Two out of three aren't enough: after a conflict, no one step makes the need firm.
+  claim every need: Need {
+    if (old @own).inquiry(need).rounds.last() is some(round) and round.has_conflict() {
+      @own.standing(need) is :open(_)
+    }
+  }
 
   match (by, step) {
     (:me, :reply(need, reply)) => _ = @own.add_reply(need, reply)

@@ -139,6 +139,9 @@ pub fn Inquiry.reopen(edit self) {
 
 // Whether any two replies have meant different things, including those that no longer count.
 pub fn Inquiry.has_wavered(self) -> Bool {
+  claim result
+    == (@replies().any(it => it.wish() == :help) and @replies().any(it => it.wish() == :alone))
+
   replies = @replies()
   replies.any(a => replies.any(b => are_in_conflict(a, b)))
 }

@@ -62,6 +62,13 @@ pub fn statements_in(form: Form, part: Part) -> List<Statement> {
 
 // What else a reader should know about one statement.
 pub fn remarks(form: Form, statement: Statement) -> List<Text> {
+  // A firm answer never hides that the person also said the opposite.
+  claim if statement is :own(need, :firm(_)) {
+    result.has("Some earlier answers were different.") == form.own.inquiry(need).has_wavered()
+  }
+
+  claim result.has("I have not checked this yet.") == (form.verdict(statement) is none)
+
   var found = List<Text>()
   if statement is :own(need, :firm(_)) and form.own.inquiry(need).has_wavered() {
     found.push("Some earlier answers were different.")
@@ -86,6 +93,12 @@ fn contradicts(form: Form, advice: Advice) -> Bool {
 }
 
 pub fn review_status(form: Form) -> Text {
+  claim if form.unreviewed().is_empty() {
+    result == "I have checked each statement."
+  } else {
+    result.starts_with("Draft.")
+  }
+
   (total, left) = (form.statements().size, form.unreviewed().size)
   if left == 0 { return "I have checked each statement." }
   "Draft. I have checked {total - left} of {total.with_noun("statement", "statements")}."

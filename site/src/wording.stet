@@ -47,6 +47,16 @@ pub fn asking_how_often(topic: Topic) -> Phrase {
 }
 
 pub fn stating(statement: Statement) -> Phrase {
+  // A need that isn't firm is only ever worded as something to ask about.
+  claim if statement is :own(need, standing) and standing is not :firm(_) {
+    result.text() == "Please ask me about {need.doing}."
+  }
+
+  // A helper's answer begins by saying so, whatever their name is.
+  claim if statement is :advice(_) {
+    result.text().starts_with("A helper thinks ") or result.text().starts_with("My helper ")
+  }
+
   match statement {
     :own(need, :firm(:help)) => Phrase { before: "I want ", bold: "help {need.doing}", after: "." }
     :own(need, :firm(:alone)) => Phrase {
@@ -98,6 +108,10 @@ pub table footing(statement: Statement) -> Str {
   :own(_, :not_asked)         => "Not answered yet."
   :pace(_, _)                 => "Asked once. Not double-checked."
   :advice(_)                  => "A helper's answer. Not mine."
+}
+
+claim every statement: Statement {
+  footing(statement).starts_with("Firm.") == (statement is :own(_, :firm(_)))
 }
 
 test "no two ways share a question or a choice" {
