@@ -54,3 +54,35 @@ pub fn press_again(tab: BrowserTab) {
   tab.pointer_down()
   tab.pointer_up()
 }
+
+// Names what's drawn at a place, by its painted shapes, as someone who can't read would see it.
+pub fn drawing(tab: BrowserTab, place: Str) -> Text {
+  shapes = [
+    "rect.paint-me", "rect.paint-helper", "path.paint-me", "path.paint-helper",
+    "circle.paint-yellow", "circle.paint-green", "circle.paint-red", "circle.paint-sky",
+  ]
+
+  match shapes.map(shape => tab.count(css("{place} {shape}"))) {
+    [0, 0, 0, 0, 0, 0, 0, 0] => "nothing"
+    [1, 0, 0, 0, 0, 0, 0, 0] => "on my own"
+    [1, 1, 0, 0, 0, 0, 0, 0] => "with a helper"
+    [0, 0, 1, 0, 0, 0, 0, 0] => "my face"
+    [0, 0, 0, 1, 0, 0, 0, 0] => "a helper's face"
+    [0, 0, 1, 1, 0, 0, 0, 0] => "both faces"
+    [0, 0, 0, 0, 1, 0, 0, 0] => "question mark"
+    [0, 0, 0, 0, 0, 1, 0, 0] => "tick"
+    [0, 0, 0, 0, 0, 0, 1, 0] => "cross"
+    [0, 0, 0, 0, 0, 0, 0, 1] => "turn back"
+    else => "something else"
+  }
+}
+
+// Each choice's words, and what's drawn with them.
+pub fn drawn_choices(tab: BrowserTab) -> List<Text> {
+  var found = List<Text>()
+  for i, label in choices(tab) {
+    found.push("{label}: {drawing(tab, ".choice:nth-child({i + 1})")}")
+  }
+
+  found
+}

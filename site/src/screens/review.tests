@@ -1,5 +1,7 @@
 import test_tabs { css, open_tab }
-import ../helpers { answer, be_helper, choices, footings, hand_over, heading, open_filled_form }
+import ../helpers {
+  answer, be_helper, choices, drawn_choices, footings, hand_over, heading, open_filled_form,
+}
 
 with test_tabs
 
@@ -81,4 +83,14 @@ test "Change it is heard, even if another tab has just kept the same statement" 
   answer(tab, ["Change it"])
   tab.click("Home")
   expect tab.texts(css(".mark")) == ["Not settled", "On my own", "Not settled"]
+}
+
+test "a verdict's picture moves with its words" {
+  tab = open_filled_form()
+  tab.click("Check my request")
+  expect drawn_choices(tab) == ["Keep it: tick", "Change it: turn back"]
+  answer(tab, ["Skip"])
+  expect drawn_choices(tab) == ["Change it: turn back", "Keep it: tick"]
+  answer(tab, ["Skip", "Skip", "Skip"])
+  expect drawn_choices(tab) == ["I agree: tick", "I disagree: cross"]
 }

@@ -1,5 +1,7 @@
 import test_tabs { css, open_tab }
-import ../helpers { answer, choices, footings, heading, open_topic, statements }
+import ../helpers {
+  answer, choices, drawing, drawn_choices, footings, heading, open_topic, statements,
+}
 
 with test_tabs
 
@@ -133,4 +135,24 @@ test "in every style, the choice that's drawn with a helper or a tick is the one
 
   expect labels
     == ["Yes", "With a helper", "with help", "Help, please", "Me and a helper", "With a helper"]
+}
+
+test "in every style, both choices are drawn as what they mean" {
+  tab = open_topic("Calls")
+  expect drawing(tab, ".not-sure") == "question mark"
+  var seen = List<Text>()
+  for label in ["Yes", "On my own", "with help", "Fine alone", "Just me"] {
+    if label == "Just me" { tab.click("Ask again about calling the doctor") }
+    seen.push(drawn_choices(tab).join(", "))
+    answer(tab, [label])
+    if label == "Yes" { answer(tab, ["Skip", "Skip"]) }
+  }
+
+  expect seen == [
+    "No: cross, Yes: tick",
+    "With a helper: with a helper, On my own: on my own",
+    "with help: with a helper, by myself: on my own",
+    "Fine alone: my face, Help, please: both faces",
+    "Just me: my face, Me and a helper: both faces",
+  ]
 }

@@ -1,5 +1,7 @@
 import test_tabs { css, open_tab, wait }
-import ../helpers { answer, be_helper, hand_over, heading, open_topic, statements }
+import ../helpers {
+  answer, be_helper, drawing, drawn_choices, hand_over, heading, open_topic, statements,
+}
 
 with test_tabs
 
@@ -92,4 +94,14 @@ test "the person and two helpers can answer in three tabs at once, and each keep
     "A helper thinks I need help calling the doctor.",
     "My helper Sam thinks I need help calling family.",
   ]
+}
+
+test "the person and a helper each have their own face, as a choice and on the badge" {
+  tab = open_tab("/?screen=who")
+  expect drawn_choices(tab) == ["I had the stroke: my face", "I am a helper: a helper's face"]
+  be_helper(tab, each("Sam", ""))
+  expect drawing(tab, ".who") == "a helper's face"
+  hand_over(tab)
+  answer(tab, ["I had the stroke"])
+  expect drawing(tab, ".who") == "my face"
 }
