@@ -1,0 +1,194 @@
+// The proofs start from the steps that the form is handed, and end at its statements. This compares
+// the whole page, from taps to the request, with a plain model that's written from README.md.
+import test_tabs { BrowserTab, css, in_row }
+import ./helpers { answer, be_helper, choices, hand_over, heading, open_topic }
+import ./needs { Topic }
+
+with test_tabs
+
+type Meaning = help | alone | not_sure
+type Helper = sam | unnamed
+
+// With only two needs, random actions often come back to the same one.
+type Which = first | last
+
+type Action =
+  | say(Which, Meaning)
+  | say_twice(Which, Meaning, Meaning)
+  | change_it(Which)
+  | advise(Helper, Which, Wish?)
+
+type Actions = List<Action> where it.size <= 8
+
+// `said` has every reply, and `rounds` has those since the need was last reopened.
+data ModelNeed { said: List<Meaning> = [], rounds: List<List<Meaning>> = [] }
+
+fn ModelNeed.is_waiting(self) -> Bool { @rounds.last() is some([:help | :alone]) }
+
+fn ModelNeed.part(self) -> Str {
+  match @rounds.last() {
+    some([:help, :help]) => "help"
+    some([:alone, :alone]) => "alone"
+    else => "open"
+  }
+}
+
+fn ModelNeed.say(edit self, meaning: Meaning) {
+  @said.push(meaning)
+  if @is_waiting() { return @rounds[@rounds.size - 1].push(meaning) }
+
+  // The questions are over, so this reply comes after Ask again.
+  if @part() != "open" or @rounds.size == 2 { @rounds.clear() }
+  @rounds.push([meaning])
+}
+
+fn ModelNeed.words(self, need: Need) -> Text {
+  match @part() {
+    "help" => "I want help {need.doing}."
+    "alone" => "I want to {need.verb} on my own."
+    else => "Please ask me about {need.doing}."
+  }
+}
+
+fn meaning_of(label: Str) -> Meaning {
+  match label {
+    "Yes" | "With a helper" | "with help" | "Help, please" | "Me and a helper" => :help
+    "No" | "On my own" | "by myself" | "Fine alone" | "Just me" => :alone
+    "Not sure" => :not_sure
+    else => panic("no choice says {label}")
+  }
+}
+
+fn is_about(tab: BrowserTab, need: Need) -> Bool {
+  words = heading(tab).lower_ascii()
+  not words.contains("helper") and (words.contains(need.doing) or words.contains(need.verb))
+}
+
+// Skips ahead to a need, and returns false if the screens run out first.
+fn skip_to(tab: BrowserTab, need: Need) -> Bool {
+  while tab.is_visible("Skip") {
+    if is_about(tab, need) { return true }
+    tab.click("Skip")
+  }
+
+  false
+}
+
+fn tap(tab: BrowserTab, need: Need, meaning: Meaning) {
+  if not skip_to(tab, need) { tab.click("Ask again about {need.doing}") }
+  expect is_about(tab, need)
+  answer(tab, [choices(tab).first_where(label => meaning_of(label) == meaning) else "Not sure"])
+}
+
+data Model { needs: Map<Need, ModelNeed> = Map(), advice: Map<(Helper, Need), Wish> = Map() }
+
+// Takes an action on the page and in the model. Each one is a new sitting.
+fn act(tab: BrowserTab, edit model: Model, topic: Topic, action: Action) {
+  hand_over(tab)
+  match action {
+    :say(which, meaning) => say_each(tab, edit model, need_in(topic, which), [meaning])
+    :say_twice(which, one, other) => say_each(tab, edit model, need_in(topic, which), [one, other])
+    :change_it(which) => {
+      need = need_in(topic, which)
+      if not model.needs.has(need) { return }
+      answer(tab, ["I had the stroke"])
+      tab.click("Check my request")
+      if skip_to(tab, need) { answer(tab, ["Change it"]) }
+      model.needs[need].rounds.clear()
+    }
+    :advise(helper, which, wish) => {
+      need = need_in(topic, which)
+      be_helper(tab, if helper == :sam { "Sam" } else { "" })
+      tab.click(topic.label)
+      tab.click("{need.label}: {opinion(wish)}")
+      _ = model.advice.swap_remove((helper, need))
+      if wish is some(chosen) { model.advice[(helper, need)] = chosen }
+    }
+  }
+}
+
+fn need_in(topic: Topic, which: Which) -> Need {
+  topic.needs()[if which == :first { 0 } else { 2 }]
+}
+
+table opinion(wish: Wish?) -> Str {
+  some(:help)  => "Needs help"
+  some(:alone) => "Manages alone"
+  none         => "No answer"
+}
+
+fn say_each(tab: BrowserTab, edit model: Model, need: Need, meanings: [Meaning]) {
+  answer(tab, ["I had the stroke"])
+  tab.click(need.topic.label)
+  for meaning in meanings {
+    tap(tab, need, meaning)
+    model.needs.get_or_insert(need, ModelNeed {}).say(meaning)
+  }
+
+  // Skipping whatever is left must change nothing.
+  while tab.is_visible("Skip") { tab.click("Skip") }
+}
+
+// Each line of the request, after the name of its part, in any order.
+fn Model.lines(self) -> List<(Text, Text)> {
+  own = @needs.map((need, it) => (Text(it.part()), it.words(need)))
+  advice = @advice.map((key, wish) => {
+    (helper, need) = key
+    who = if helper == :sam { "My helper Sam" } else { "A helper" }
+    what = if wish == :help { "need help {need.doing}" } else { "can {need.verb} on my own" }
+    (Text("helpers"), "{who} thinks I {what}.")
+  })
+
+  (own + advice).sorted()
+}
+
+fn expect_request(tab: BrowserTab, model: Model) {
+  tab.click("Home")
+  if model.lines().is_empty() {
+    expect not tab.is_visible("See my request")
+    return
+  }
+
+  tab.click("See my request")
+  shown = ["help", "alone", "open", "pace", "helpers"].flat_map(part => {
+    tab.texts(css(".part-{part} .says")).map(words => (Text(part), words))
+  })
+
+  expect shown.sorted() == model.lines()
+
+  tab.click("Copy")
+  copied = (tab.copied() else "").lines().filter(line => line.ends_with(")"))
+  expect copied.map(line => Text(line.cut_text(" (").0)) == shown.map(line => "- {line.1}")
+
+  tab.click("Show each reply")
+  for need, it in model.needs {
+    taps = tab.texts(in_row(it.words(need), css(".replies b")))
+    expect taps.map(words => meaning_of(words.cut_text(" (").0)) == it.said
+  }
+}
+
+fn compare(topic: Topic, actions: [Action]) {
+  tab = open_topic(topic.label)
+  var model = Model {}
+  for action in actions {
+    act(tab, edit model, topic, action)
+    expect_request(tab, model)
+  }
+}
+
+test "the page's request agrees with a plain model" (topic: Topic, actions: Actions) {
+  set_time_limit(120s)
+  compare(topic, actions)
+}
+
+// Random actions seldom get as far as the later styles.
+test "in every kind of question, each tap is recorded as what it says, and Skip as nothing" {
+  set_time_limit(120s)
+  (one, other) = (Meaning.all[each(0..3)], Meaning.all[each(0..3)])
+  var actions = List<Action>()
+  for _ in 0..3 {
+    actions.extend([:say(:first, one), :say(:first, other), :change_it(:first), :say(:last, one)])
+  }
+
+  compare(:outings, actions)
+}
