@@ -29,6 +29,10 @@ pub fn Answers.wants_help_with(self, topic: Topic) -> Bool {
 
 // A pace counts only while there's some firm wish for help that it could apply to.
 pub fn Answers.pace(self, topic: Topic) -> Pace? {
+  claim if result is not none {
+    any need: Need { need.topic == topic and @standing(need) == :firm(:help) }
+  }
+
   if @wants_help_with(topic) { @paces.get(topic) } else { none }
 }
 

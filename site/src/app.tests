@@ -44,6 +44,32 @@ test "the choices stay put from one question to the next, and nothing has to be 
   expect heading(tab) == "Calls. Thank you."
 }
 
+test "the request says where on the screen each tap really was" {
+  set_time_limit(120s)
+  (width, height) = each((1280, 720), (360, 640))
+  tab = open_topic("Calls")
+  tab.resize(width, height)
+  var places = List<Text>()
+  for i, label in ["Yes", "On my own", "by myself", "Help, please"] {
+    tapped = tab.bounding_box(label)
+    other = tab.bounding_boxes(css(".choice")).first_where(box => box != tapped) else panic("one")
+    expect not tapped.overlaps(other)
+    place = if tapped.y == other.y {
+      if tapped.x < other.x { "left" } else { "right" }
+    } else {
+      if tapped.y < other.y { "top" } else { "bottom" }
+    }
+
+    places.push("{label} ({place})")
+    answer(tab, [label])
+    if i == 0 { answer(tab, ["Skip", "Skip"]) }
+  }
+
+  tab.visit("/?screen=request")
+  tab.click("Show each reply")
+  expect tab.texts(css(".replies b")) == places
+}
+
 test "tapping one position all the way through, and in the review, confirms nothing" {
   set_time_limit(120s)
   position = css(each(".choice:first-child", ".choice:last-child"))

@@ -112,6 +112,11 @@ pub fn Form.apply(edit self, by: Answerer, step: Step) {
     }
   }
 
+  // How often is recorded as it's given, and counts while help is firmly wanted.
+  claim if by == :me and step is :set_pace(topic, pace) and @own.wants_help_with(topic) {
+    @own.pace(topic) == pace
+  }
+
   // A need stays as it is until the person answers it, or asks to change it.
   claim every need: Need {
     (by == :me and could_change(step, need)) or @own.inquiry(need) == (old @own).inquiry(need)

@@ -37,3 +37,13 @@ pub fn Topic.needs(self) -> List<Need> {
 
   Need.all.filter(need => need.topic == self)
 }
+
+// A question and its recheck use different columns, so a slip in one could confirm another need.
+test "a need's three wordings are about the same thing, which no other need is" {
+  for need in Need.all {
+    expect need.label.lower_ascii() == need.doing
+    ((doing, rest), (verb, object)) = (need.doing.cut(' '), need.verb.cut(' '))
+    expect doing == "{verb.strip_suffix("e") else verb}ing" and rest == object
+    expect Need.all.count(other => other.doing == need.doing) == 1
+  }
+}

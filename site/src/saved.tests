@@ -45,6 +45,16 @@ test "damaged answers are reported, and erasing removes the copy that's kept of 
   expect tab.stored_keys(:local).filter(it => it.starts_with(key)) == [key]
 }
 
+test "typing a name, or clearing it, leaves the answers as they were" {
+  tab = open_filled_form()
+  tab.click("See my request")
+  earlier = tab.stored(:local, key)
+  tab.type("My name", "Ada")
+  expect tab.stored(:local, key) != earlier
+  tab.type("My name", "")
+  expect tab.stored(:local, key) == earlier
+}
+
 test "erasing takes two answers" {
   tab = open_filled_form()
   begin_erasing(tab)
@@ -66,4 +76,22 @@ test "tapping one spot twice erases nothing" {
   press_again(tab)
   expect not tab.is_visible("Start from nothing?")
   expect tab.count(css(".mark")) == 3
+}
+
+test "erasing leaves no name, no advice and no sitting for the next person" {
+  tab = open_filled_form()
+  tab.click("See my request")
+  tab.type("My name", "Ada")
+  tab.click("Home")
+  for name in ["Ada", "Sam"] { expect (tab.stored(:local, key) else "").contains(name) }
+  expect tab.is_visible(css(".who"))
+
+  begin_erasing(tab)
+  tab.click("Erase them")
+  tab.click("Empty the form")
+  for name in ["Ada", "Sam"] {
+    expect tab.stored_keys(:local).all(it => not (tab.stored(:local, it) else "").contains(name))
+  }
+
+  expect not tab.is_visible(css(".who"))
 }

@@ -46,3 +46,17 @@ test "the setting is kept, and the review is read aloud too" {
   answer(tab, ["I had the stroke"])
   expect heard().last() == "I want help buying food."
 }
+
+test "read aloud, an open need is still open, and a helper's answer is still the helper's" {
+  tab = open_filled_form()
+  tab.click("Check my request")
+  tab.click("Read aloud")
+  answer(tab, ["Skip", "Skip", "Skip", "Skip"])
+  expect heard() == [
+    "I want help buying food.",
+    "I want to carry bags on my own.",
+    "Please ask me about paying.",
+    "Help with shopping: once a week.",
+    "My helper Sam thinks I need help carrying bags.",
+  ]
+}

@@ -98,3 +98,16 @@ test "a helper's words and picture follow what they chose" {
     == ["My helper Jo thinks I need help taking the bus."]
   expect tab.texts(css("h2")) == ["What helpers think", "Notes from the form"]
 }
+
+test "a printout has every word of the request, and every picture" {
+  tab = open_filled_form()
+  tab.click("See my request")
+  words = css("article :is(h1, h2, p, .notes li)")
+  pictures = css("article .symbol")
+  on_screen = tab.texts(words)
+  expect on_screen.has("None of these is a no. Please talk with me about them.")
+  expect on_screen.has("These are not my own answers.")
+  tab.set_printing(true)
+  expect tab.texts(words) == on_screen
+  expect tab.bounding_boxes(pictures).size == 10
+}

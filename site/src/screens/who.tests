@@ -105,3 +105,14 @@ test "the person and a helper each have their own face, as a choice and on the b
   answer(tab, ["I had the stroke"])
   expect drawing(tab, ".who") == "my face"
 }
+
+test "Enter in the name's field begins a helper's sitting, in place of the person's" {
+  (typed, badge) = each(("Sam", "Helper: Sam"), ("", "Helper"))
+  tab = open_topic("Calls")
+  hand_over(tab)
+  tab.click("I had the stroke")
+  tab.click("I am a helper")
+  tab.type("Helper's name", typed)
+  tab.press_in("Helper's name", "enter")
+  expect tab.texts(css(".who")) == [badge]
+}
