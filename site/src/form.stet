@@ -67,6 +67,7 @@ pub fn Form.unreviewed(self) -> List<Statement> {
   @statements().filter(statement => @verdict(statement) is none)
 }
 
+// Whether a step answers this need, or asks to answer it again.
 pub spec fn could_change(step: Step, need: Need) -> Bool {
   match step {
     :reply(about, _) | :reopen(about) | :review(:own(about, _), :change) => about == need
@@ -112,14 +113,21 @@ pub fn Form.apply(edit self, by: Answerer, step: Step) {
     }
   }
 
-  // How often is recorded as it's given, and counts while help is firmly wanted.
-  claim if by == :me and step is :set_pace(topic, pace) and @own.wants_help_with(topic) {
-    @own.pace(topic) == pace
-  }
-
   // A need stays as it is until the person answers it, or asks to change it.
   claim every need: Need {
     (by == :me and could_change(step, need)) or @own.inquiry(need) == (old @own).inquiry(need)
+  }
+
+  // Two out of three aren't enough: after a conflict, no one step makes the need firm.
+  claim every need: Need {
+    if (old @own).inquiry(need).rounds.last() is some(round) and round.has_conflict() {
+      @own.standing(need) is :open(_)
+    }
+  }
+
+  // How often is recorded as it's given, and counts while help is firmly wanted.
+  claim if by == :me and step is :set_pace(topic, pace) and @own.wants_help_with(topic) {
+    @own.pace(topic) == pace
   }
 
   // Only the person reviews, and each step of theirs reviews no more than the statement it names.
@@ -158,13 +166,6 @@ pub fn Form.apply(edit self, by: Answerer, step: Step) {
       or (by == :me and step is :review(_, _) | :restart_review)
   }
 
-  // Two out of three aren't enough: after a conflict, no one step makes the need firm.
-  claim every need: Need {
-    if (old @own).inquiry(need).rounds.last() is some(round) and round.has_conflict() {
-      @own.standing(need) is :open(_)
-    }
-  }
-
   match (by, step) {
     (:me, :reply(need, reply)) => _ = @own.add_reply(need, reply)
     (:me, :reopen(need)) => @own.reopen(need)
@@ -197,6 +198,11 @@ fn Form.review(edit self, statement: Statement, verdict: Verdict) {
 
 // Changing an answer leaves a statement that only says so, and that needs no review of its own.
 fn review_after(statement: Statement, verdict: Verdict) -> Review {
+  // `Form.apply`'s claims use this too, so it has its own: a review never lands on something else.
+  claim result.verdict == verdict
+  claim result.statement == statement
+    or (statement is :own(need, _) and result.statement == :own(need, :open(:reopened)))
+
   if verdict == :change and statement is :own(need, _) {
     return Review { statement: :own(need, :open(:reopened)), verdict }
   }
