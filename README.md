@@ -39,31 +39,67 @@ needs, new needs begin in the guided style.
 
 ## The rules, and what's proved
 
-**Two agreeing answers, asked in different ways.** It's proved that after any series of steps, a need
-is firm only if the person gave that answer twice, to two kinds of question. It's also proved that a
-round whose two answers agree is firm. That each reply reaches its round, and that the kinds have
-different words and the right drawings, is only tested.
+**Two agreeing answers, asked in different ways.**
+- Proved: after any series of steps, a need is firm only if the person gave that answer twice, to two
+  kinds of question. Their reply to a question that's due is always recorded, and no later step loses
+  it. A need that's started afresh and answered the same way twice is firm, whatever helpers do, or
+  is done about other needs, in between. A need's questions stop only when it's firm, or after two rounds.
+- Only tested: that a tap becomes the reply that its label says, that Skip records nothing, and that
+  the kinds of question have different words and the right drawings.
 
-**One position confirms nothing.** It's proved that a need never becomes firm while all of the
-person's replies about it are in one position, and that reviewing a statement never makes a need
-firm. That the page draws each choice on the side that's recorded, and in the same place from one
-question to the next, is only tested, at three window sizes.
+**One position confirms nothing.**
+- Proved: a need never becomes firm while all of the person's replies about it are in one position,
+  and reviewing a statement never makes a need firm.
+- Only tested: that the page draws each choice on the side that's recorded, at two window sizes, and
+  in the same place from one question to the next, at three.
 
-**A helper's answers stay the helper's.** It's proved that a helper's step can't change the person's
-answers or review a statement, that what a helper adds is under their name, and that it's listed in the
-helpers' part of the request and nowhere else. The label's wording, and passing on who is answering,
-are only tested. The page has to take people's word for who they are, and anyone can erase the whole form.
+**A helper's answers stay the helper's.**
+- Proved: every step is applied as whoever the sitting belongs to, and beginning as a helper never
+  begins the person's sitting. A helper's step can't change the person's answers or review a statement.
+  What a helper says is recorded under their name, is listed in the helpers' part of the request and
+  nowhere else, and is worded to begin with "My helper" or "A helper".
+- Checked by the compiler: only `saved.apply` applies a step, and only the sitting may call it. Only
+  the screen that asks who is answering may begin a sitting. Nothing else writes to the browser's
+  storage, but for the name, Read aloud and erasing.
+- Only tested: that this screen begins the sitting that was picked, that the sitting stays that
+  person's, and that the label is shown and spoken.
+- The page has to take people's word for who they are, and anyone can erase the whole form.
 
-**Conflicting replies are never a refusal.** It's proved that while a need's latest round is in
-conflict, the need is not settled, and isn't listed as something to do alone. It's also proved that after
-a first conflict the need's next question is of another kind, and that no need that's been answered is
-left out of the request's parts.
+**Conflicting replies are never a refusal.**
+- Proved: while a need's latest round is in conflict, the need is not settled, isn't listed as something
+  to do alone, and can't be made firm by any one step. After a first conflict its next question is of
+  another kind. A need that's not settled is worded "Please ask me about…", and no need that's been
+  answered is left out of the request's parts. A firm answer's remarks say if earlier ones differed.
+- Only tested: that it's drawn with a question mark, in the summary, the first screen, the review and
+  the request, and that it reaches the printout, the copied text and the voice.
 
-The order of the questions, saving, the review's screens, and the request's words and notes are only
-tested. The tests check what's given to the voice, but nobody has listened to it.
+**The person reviews each statement.**
+- Proved: a verdict on a statement that's in the request is never ignored. Keep it changes no answer,
+  and Change it reopens the need or clears how often. Only the person can undo a review, unless its
+  statement leaves the request. The request's status says Draft until every statement has been reviewed.
+- Only tested: the review's screens.
 
-The rules are in site/src, in questions, rounds, inquiry, answers, form and request, and
-promises.stet states them for a whole form. The views are in site/src/screens and site/src/symbols.
+**A sitting ends after 30 minutes with no answer.**
+- Proved: a step that comes later than that, by the device's clock, ends the sitting, and one that comes
+  sooner is passed on to the form.
+- Only tested: that the late step isn't saved, and the timer that ends a sitting which is left alone.
+  That's tried for the person, for helpers with and without a name, and with a clock that jumps as a
+  sleeping device's does. Every page test also checks that the timer is running while anyone is answering.
+
+**Where the proofs stop.** They begin at the steps that a screen hands over, and end at the request's
+statements and words. No proof says what's drawn. Those about the sitting rest on Stet's experimental
+model of a page. None covers saving and loading, or a saved form that's been edited by hand, and if two
+tabs save within a few milliseconds, the browser may lose one step.
+
+The order of the questions, saving, erasing, and the request's other words and notes are only tested.
+One test compares the whole page, from taps to the copied request, with a plain model. The compiler
+refuses code that makes a web request, or loads a picture or the like by its address. The tests check
+what's given to the voice, but nobody has listened to it. Nothing checks that the drawing of a topic or
+a need is the right one.
+
+The rules are in site/src, in questions, rounds, inquiry, answers, form, request and sitting, and
+promises.stet states them for a whole form. package.stet and app.stet limit which code may write the
+form. The views are in site/src/screens and site/src/symbols.
 
 ## Where the brief was silent
 
@@ -73,9 +109,11 @@ promises.stet states them for a whole form. The views are in site/src/screens an
   firm. That's what the review is for, and Show each reply lets a reader judge for themselves.
 - **How often** is a detail. It's asked once, only where help is firmly wanted, and is never called firm.
 - **Change it** reopens an answer, and never turns it into its opposite. The person reviews a helper's
-  answers too. One that they disagree with stays, with that noted beside it.
-- **A sitting ends** at Rest, at a reload, or after 30 minutes with no answer. The next one begins by
-  asking who is answering. Helpers who give the same name, or none, count as one helper.
+  answers too. One that they disagree with stays, with that noted beside it. If two tabs review the
+  same statement, the later verdict stands.
+- **A sitting ends** at Rest, at a reload, or after 30 minutes with no answer, which includes time that
+  the device spent asleep. The next one begins by asking who is answering. Helpers who give the same
+  name, or none, count as one helper.
 - A browser keeps one person's form. Erasing it is under For family and helpers, and is asked twice.
 - The page is in English, and is always dark on light.
 
