@@ -42,8 +42,8 @@ needs, new needs begin in the guided style.
 **Two agreeing answers, asked in different ways.**
 - Proved: after any series of steps, a need is firm only if the person gave that answer twice, to two
   kinds of question. Their reply to a question that's due is always recorded, and no later step loses
-  it. A need that's started afresh and answered the same way twice is firm, whatever helpers do, or
-  is done about other needs, in between. A need's questions stop only when it's firm, or after two rounds.
+  it. A need that's started afresh and answered the same way twice is firm, even with helpers' steps
+  or other needs in between. A need's questions stop only when it's firm, or after two rounds.
 - Only tested: that a tap becomes the reply that its label says, that Skip records nothing, and that
   the kinds of question have different words and the right drawings.
 
@@ -59,8 +59,8 @@ needs, new needs begin in the guided style.
   What a helper says is recorded under their name, is listed in the helpers' part of the request and
   nowhere else, and is worded to begin with "My helper" or "A helper".
 - Checked by the compiler: only `saved.apply` applies a step, and only the sitting may call it. Only
-  the screen that asks who is answering may begin a sitting. Nothing else writes to the browser's
-  storage, but for the name, Read aloud and erasing.
+  the screen that asks who is answering may begin a sitting. Nothing else writes where the form is
+  kept, but for the code that saves the name, sets Read aloud and erases.
 - Only tested: that this screen begins the sitting that was picked, that the sitting stays that
   person's, and that the label is shown and spoken.
 - The page has to take people's word for who they are, and anyone can erase the whole form.
