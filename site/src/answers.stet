@@ -70,7 +70,12 @@ pub fn Answers.prompts(self, topic: Topic) -> List<Prompt> {
   }
 
   var prompts = List<Prompt>()
-  for need in topic.needs().sorted_by(need => @inquiry(need).replies_that_count()) {
+  in_order = topic.needs().sorted_by(need => @inquiry(need).replies_that_count())
+  for done, need in in_order {
+    invariant every earlier in in_order[..done] {
+      if @next_question(earlier) is some(due) { prompts.has(:about(earlier, due)) }
+    }
+
     if @next_question(need) is some(question) { prompts.push(:about(need, question)) }
   }
 
