@@ -77,6 +77,11 @@ test "replies that conflict are a question mark on every screen, and never a ref
   expect_everywhere(reply_about_doctor(replies), not_settled("My answers did not match."))
 }
 
+test "a Not sure between two replies that conflict doesn't turn them into a refusal" {
+  tab = reply_about_doctor(["Yes", "Not sure", "by myself", "Fine alone"])
+  expect_everywhere(tab, not_settled("My answers did not match."))
+}
+
 test "one answer is a question mark on every screen, whichever way it leans" {
   tab = reply_about_doctor([each("Yes", "No")])
   expect_everywhere(tab, not_settled("It needs a second answer."))
