@@ -52,6 +52,16 @@ pub fn Inquiry.standing(self) -> Standing {
   claim if @current_round() is some(round) and round.has_conflict() { result == :open(:mixed) }
   claim (result == :not_asked) == @rounds.is_empty()
 
+  // Wherever two replies conflict, the reader is told so, and two out of three don't settle it.
+  spec counted = @rounds[@set_aside..].flat_map(round => round.replies())
+  spec for_help = counted.count(reply => reply.wish() == :help)
+  spec for_alone = counted.count(reply => reply.wish() == :alone)
+  claim if for_help > 0 and for_alone > 0 {
+    result == :open(:mixed)
+      or (result == :firm(:help) and for_help >= 3)
+      or (result == :firm(:alone) and for_alone >= 3)
+  }
+
   if @rounds.is_empty() { return :not_asked }
   latest = @current_round() else return :open(:reopened)
   if latest.confirmed() is some(wish) { return :firm(wish) }

@@ -100,3 +100,19 @@ test "whatever came before, meaning one thing twice after a fresh start makes it
   say(edit inquiry, [wish, wish])
   expect inquiry.standing() == :firm(wish)
 }
+
+test "replies that differ are settled only by two that agree, and that come after they differed" {
+  meanings: List<Wish?> = [Wish.help, Wish.alone, none]
+  var inquiry = Inquiry(), said = List<Wish>()
+  while inquiry.next_question(plain_opening) is not none {
+    meaning = meanings[each(0..3)]
+    say(edit inquiry, [meaning])
+    if meaning is some(wish) { said.push(wish) }
+    match said {
+      [:help, :alone, one, other] | [:alone, :help, one, other] if one == other => {
+        expect inquiry.standing() == :firm(one)
+      }
+      else => expect (inquiry.standing() == :open(:mixed)) == (said.has(:help) and said.has(:alone))
+    }
+  }
+}
