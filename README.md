@@ -67,9 +67,11 @@ needs, new needs begin in the guided style.
 
 **Conflicting replies are never a refusal.**
 - Proved: while a need's latest round is in conflict, the need is not settled, isn't listed as something
-  to do alone, and can't be made firm by any one step. After a first conflict its next question is of
-  another kind. A need that's not settled is worded "Please ask me about…", and no need that's been
-  answered is left out of the request's parts. A firm answer's remarks say if earlier ones differed.
+  to do alone, and can't be made firm by any one step. If any two replies since its last fresh start
+  conflict, it stays not settled until one answer has been given three times. A conflict in its first
+  round is followed by a question of another kind. A need that's not settled is worded "Please ask me
+  about…", and no need that's been answered is left out of the request's parts. A firm answer's remarks
+  say if earlier ones differed.
 - Only tested: that it's drawn with a question mark, in the summary, the first screen, the review and
   the request, and that it reaches the printout, the copied text and the voice.
 
@@ -104,7 +106,8 @@ form. The views are in site/src/screens and site/src/symbols.
 ## Where the brief was silent
 
 - **Can someone decline help after a conflict?** Yes, but only by two new answers that agree. Two out
-  of three aren't enough, and the request says that earlier answers were different.
+  of three aren't enough, even with a Not sure between them, and the request says that earlier answers
+  were different.
 - **Two answers can agree by chance.** Tapping at random, or left and right by turns, can make a need
   firm. That's what the review is for, and Show each reply lets a reader judge for themselves.
 - **How often** is a detail. It's asked once, only where help is firmly wanted, and is never called firm.

@@ -32,6 +32,11 @@ pub fn Inquiry.current_round(self) -> Round? {
   if @rounds.size > @set_aside { @rounds.last() } else { none }
 }
 
+spec fn times_said(rounds: [Round], wish: Wish) -> Int {
+  rounds.count(round => round.first.wish() == wish)
+    + rounds.count(round => round.second is some(second) and second.wish() == wish)
+}
+
 // Only the latest round can make a need firm. Counting two replies out of three would let anyone
 // who answers three times confirm something, whatever they tapped.
 pub fn Inquiry.standing(self) -> Standing {
@@ -46,26 +51,36 @@ pub fn Inquiry.standing(self) -> Standing {
       and round.first.tapped != second.tapped
   }
 
-  claim if @current_round()?.confirmed() is some(wish) { result == :firm(wish) }
-
   // Replies that conflict leave the need open, and so are never taken for a refusal.
   claim if @current_round() is some(round) and round.has_conflict() { result == :open(:mixed) }
   claim (result == :not_asked) == @rounds.is_empty()
 
   // Wherever two replies conflict, the reader is told so, and two out of three don't settle it.
-  spec counted = @rounds[@set_aside..].flat_map(round => round.replies())
-  spec for_help = counted.count(reply => reply.wish() == :help)
-  spec for_alone = counted.count(reply => reply.wish() == :alone)
+  spec for_help = times_said(@rounds[@set_aside..], :help)
+  spec for_alone = times_said(@rounds[@set_aside..], :alone)
   claim if for_help > 0 and for_alone > 0 {
     result == :open(:mixed)
       or (result == :firm(:help) and for_help >= 3)
       or (result == :firm(:alone) and for_alone >= 3)
   }
 
+  // Two replies that agree are heard if nothing is against them, or if they follow a conflict.
+  claim if @current_round()?.confirmed() is some(wish) {
+    follows_conflict = @rounds[@set_aside..].any(round => round.has_conflict())
+    if for_help == 0 or for_alone == 0 or follows_conflict { result == :firm(wish) }
+  }
+
   if @rounds.is_empty() { return :not_asked }
   latest = @current_round() else return :open(:reopened)
-  if latest.confirmed() is some(wish) { return :firm(wish) }
-  if @rounds[@set_aside..].any(round => round.has_conflict()) { return :open(:mixed) }
+  rounds = @rounds[@set_aside..]
+  is_mixed = rounds.any(it => it.has_said(:help)) and rounds.any(it => it.has_said(:alone))
+
+  // After a "Not sure", the conflict can be with this round's first reply, which then isn't new.
+  if latest.confirmed() is some(wish) and (not is_mixed or rounds.any(it => it.has_conflict())) {
+    return :firm(wish)
+  }
+
+  if is_mixed { return :open(:mixed) }
   if latest.is_waiting() { :open(:asked_once) } else { :open(:unsure) }
 }
 

@@ -26,6 +26,9 @@ data ModelNeed { said: List<Meaning> = [], rounds: List<List<Meaning>> = [] }
 fn ModelNeed.is_waiting(self) -> Bool { @rounds.last() is some([:help | :alone]) }
 
 fn ModelNeed.part(self) -> Str {
+  // Two out of three aren't enough.
+  if @rounds is [[earlier, :not_sure], [later, _]] and earlier != later { return "open" }
+
   match @rounds.last() {
     some([:help, :help]) => "help"
     some([:alone, :alone]) => "alone"

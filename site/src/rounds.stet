@@ -48,6 +48,10 @@ pub fn Round.has_conflict(self) -> Bool {
   @second is some(second) and are_in_conflict(@first, second)
 }
 
+pub fn Round.has_said(self, wish: Wish) -> Bool {
+  @first.wish() == wish or (@second is some(second) and second.wish() == wish)
+}
+
 pub fn Round.replies(self) -> List<Reply> {
   if @second is some(second) { [@first, second] } else { [@first] }
 }
