@@ -94,3 +94,15 @@ test "a verdict's picture moves with its words" {
   answer(tab, ["Skip", "Skip", "Skip"])
   expect drawn_choices(tab) == ["I agree: tick", "I disagree: cross"]
 }
+
+test "Check again loses no verdict, whether the person then skips or leaves" {
+  tab = open_filled_form()
+  tab.click("Check my request")
+  answer(tab, ["Keep it", "Keep it", "Keep it", "Keep it", "I disagree"])
+  tab.click("Check again")
+  answer(tab, ["Keep it", "Skip"])
+  tab.visit("/?screen=request")
+  expect tab.texts(css(".remarks"))
+    == ["My own firm answer is different. I tapped “I disagree”, but was asked only once."]
+  expect tab.texts(css(".checked p")) == ["I have checked each statement."]
+}
