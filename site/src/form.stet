@@ -159,11 +159,13 @@ pub fn Form.apply(edit self, by: Answerer, step: Step) {
   // returns.
   claim every review in @reviews { @statements().has(review.statement) }
 
-  // Otherwise only the person can undo a review, so a helper can't erase their "I disagree".
+  // Otherwise a verdict stands until the person gives another on the same statement.
   claim every review in old @reviews {
     @reviews.has(review)
       or not @statements().has(review.statement)
-      or (by == :me and step is :review(_, _) | :restart_review)
+      or (by == :me
+        and step is :review(statement, verdict)
+        and review_after(statement, verdict).statement == review.statement)
   }
 
   match (by, step) {
