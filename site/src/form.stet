@@ -15,7 +15,6 @@ pub type Step =
   | reopen(Need)
   | set_pace(Topic, Pace?)
   | review(Statement, Verdict)
-  | restart_review
   | advise(Need, Wish?)
 
 // A review is of one exact statement, so it says nothing about whatever replaces that statement.
@@ -173,7 +172,6 @@ pub fn Form.apply(edit self, by: Answerer, step: Step) {
     (:me, :reopen(need)) => @own.reopen(need)
     (:me, :set_pace(topic, pace)) => @own.set_pace(topic, pace)
     (:me, :review(statement, verdict)) => @review(statement, verdict)
-    (:me, :restart_review) => @reviews.clear()
     (:helper(name), :advise(need, wish)) => @advise(name, need, wish)
     (:me, :advise(_, _)) | (:helper(_), _) => {}
   }
@@ -182,7 +180,7 @@ pub fn Form.apply(edit self, by: Answerer, step: Step) {
   @reviews.retain(review => current.has(review.statement))
 }
 
-// Another tab may have reviewed the statement already, and then the later verdict stands.
+// The statement may have been reviewed already, and then the later verdict stands.
 fn Form.review(edit self, statement: Statement, verdict: Verdict) {
   if not @statements().has(statement) { return }
   review = review_after(statement, verdict)

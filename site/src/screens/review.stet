@@ -26,8 +26,24 @@ pub view ReviewScreen() {
 
 view Review() {
   var skipped: List<Statement> = []
+
+  // Check again shows these once more. Each keeps its verdict until it's given another.
+  var again: List<Statement> = []
+
   live statements = saved.form.statements()
-  live next = saved.form.unreviewed().first_where(statement => not @skipped.has(statement))
+  live next = @statements.first_where(it => {
+    (saved.form.verdict(it) is none or @again.has(it)) and not @skipped.has(it)
+  })
+
+  fn give_verdict(statement: Statement, verdict: Verdict) {
+    @again.retain(other => other != statement)
+    sitting.take_step(:review(statement, verdict))
+  }
+
+  fn check(again: [Statement]) {
+    @skipped.clear()
+    @again = copy again
+  }
 
   if @next is some(statement) and @statements.find(statement) is some(index) {
     <ReviewOne
@@ -35,11 +51,11 @@ view Review() {
       statement={statement}
       number={index + 1}
       total={@statements.size}
-      on.verdict={sitting.take_step(:review(statement, value))}
+      on.verdict={give_verdict(statement, value)}
       on.skip={@skipped.push(statement)}
     />
   } else {
-    <Finished on.resume={@skipped.clear()} on.restart={sitting.take_step(:restart_review)}/>
+    <Finished on.resume={check([])} on.restart={check(saved.form.statements())}/>
   }
 }
 

@@ -106,3 +106,16 @@ test "Check again loses no verdict, whether the person then skips or leaves" {
     == ["My own firm answer is different. I tapped “I disagree”, but was asked only once."]
   expect tab.texts(css(".checked p")) == ["I have checked each statement."]
 }
+
+test "Check again shows each statement once more, and a new verdict replaces the old one" {
+  tab = open_filled_form()
+  tab.click("Check my request")
+  answer(tab, ["Keep it", "Keep it", "Keep it", "Keep it", "I disagree"])
+  tab.click("Check again")
+  answer(tab, ["Keep it", "Change it", "Skip", "Keep it", "I agree"])
+  expect heading(tab) == "You checked it all. Thank you."
+  tab.click("See my request")
+  expect tab.texts(css(".part-open .says"))
+    == ["Please ask me about carrying bags.", "Please ask me about paying."]
+  expect tab.texts(css(".remarks")) == ["I tapped “I agree”, but was asked only once."]
+}
