@@ -119,3 +119,16 @@ test "Check again shows each statement once more, and a new verdict replaces the
     == ["Please ask me about carrying bags.", "Please ask me about paying."]
   expect tab.texts(css(".remarks")) == ["I tapped “I agree”, but was asked only once."]
 }
+
+test "a helper who takes an answer back and gives it again doesn't erase I disagree" {
+  tab = open_filled_form()
+  tab.click("Check my request")
+  answer(tab, ["Skip", "Skip", "Skip", "Skip", "I disagree"])
+  tab.visit("/?screen=shopping")
+  be_helper(tab, "Sam")
+  tab.click("Carrying bags: {each("No answer", "Manages alone")}")
+  tab.click("Carrying bags: Needs help")
+  tab.visit("/?screen=request")
+  expect tab.texts(css(".part-helpers .remarks"))
+    == ["My own firm answer is different. I tapped “I disagree”, but was asked only once."]
+}
