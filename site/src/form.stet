@@ -167,6 +167,13 @@ pub fn Form.apply(edit self, by: Answerer, step: Step) {
         and review_after(statement, verdict).statement == review.statement)
   }
 
+  // Nothing that a helper does can erase the person's "I disagree".
+  claim every advice: Advice {
+    if by != :me and old @verdict(:advice(advice)) == :change {
+      @verdict(:advice(advice)) == :change
+    }
+  }
+
   match (by, step) {
     (:me, :reply(need, reply)) => _ = @own.add_reply(need, reply)
     (:me, :reopen(need)) => @own.reopen(need)
