@@ -78,8 +78,8 @@ needs, new needs begin in the guided style.
 **The person reviews each statement.**
 - Proved: a verdict on a statement that's in the request is never ignored. Keep it changes no answer,
   and Change it reopens the need or clears how often. A verdict stands until the person gives another
-  on the same statement, or that statement leaves the request. The request's status says Draft until
-  every statement has been reviewed.
+  on the same statement, or that statement leaves the request, and no step of a helper's erases an I
+  disagree. The request's status says Draft until every statement has been reviewed.
 - Only tested: the review's screens.
 
 **A sitting ends after 30 minutes with no answer.**
@@ -113,8 +113,9 @@ form. The views are in site/src/screens and site/src/symbols.
   firm. That's what the review is for, and Show each reply lets a reader judge for themselves.
 - **How often** is a detail. It's asked once, only where help is firmly wanted, and is never called firm.
 - **Change it** reopens an answer, and never turns it into its opposite. The person reviews a helper's
-  answers too. One that they disagree with stays, with that noted beside it. If a statement is
-  reviewed twice, in two tabs or by Check again, the later verdict stands.
+  answers too. One that they disagree with stays, with that noted beside it, even if the helper
+  takes it back and gives it again. If a statement is reviewed twice, in two tabs or by Check again,
+  the later verdict stands.
 - **A sitting ends** at Rest, at a reload, or after 30 minutes with no answer, which includes time that
   the device spent asleep. The next one begins by asking who is answering. Helpers who give the same
   name, or none, count as one helper.

@@ -155,8 +155,11 @@ pub fn Form.apply(edit self, by: Answerer, step: Step) {
   }
 
   // A statement that leaves the request takes its review with it, and is checked again if it
-  // returns.
-  claim every review in @reviews { @statements().has(review.statement) }
+  // returns. Only "I disagree" waits for it.
+  claim every review in @reviews {
+    @statements().has(review.statement)
+      or review is Review { statement: :advice(_), verdict: :change }
+  }
 
   // Otherwise a verdict stands until the person gives another on the same statement.
   claim every review in old @reviews {
@@ -183,8 +186,14 @@ pub fn Form.apply(edit self, by: Answerer, step: Step) {
     (:me, :advise(_, _)) | (:helper(_), _) => {}
   }
 
-  current = @statements()
-  @reviews.retain(review => current.has(review.statement))
+  @reviews = still_standing(@reviews, @statements())
+}
+
+// A helper decides when their answer leaves the request, so a disagreement has to outlast that.
+fn still_standing(reviews: [Review], current: [Statement]) -> List<Review> {
+  reviews.filter(review => {
+    current.has(review.statement) or (review.statement is :advice(_) and review.verdict == :change)
+  })
 }
 
 // The statement may have been reviewed already, and then the later verdict stands.
