@@ -132,3 +132,17 @@ test "a helper who takes an answer back and gives it again doesn't erase I disag
   expect tab.texts(css(".part-helpers .remarks"))
     == ["My own firm answer is different. I tapped “I disagree”, but was asked only once."]
 }
+
+test "tapping one spot doesn't keep all that's left, when every second statement has been checked" {
+  tab = open_filled_form()
+  tab.click("Check my request")
+  answer(tab, ["Skip", "Keep it", "Skip", "Keep it", "Skip"])
+  tab.click("Check the rest")
+  var tapped = List<Text>()
+  for _ in 0..2 {
+    tapped.push(choices(tab)[0])
+    answer(tab, [css(".choice:first-child")])
+  }
+
+  expect tapped.sorted() == ["Change it", "Keep it"]
+}
