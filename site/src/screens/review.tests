@@ -146,3 +146,31 @@ test "tapping one spot doesn't keep all that's left, when every second statement
 
   expect tapped.sorted() == ["Change it", "Keep it"]
 }
+
+type Move = keep | change | skip
+type Turns = List<Move> where it.size <= 12
+
+test "the choices swap sides from each statement to the next, whatever is done with them" (
+  moves: Turns,
+) {
+  set_time_limit(120s)
+  tab = open_filled_form()
+  tab.click("Check my request")
+  var sides = List<Int>()
+  for move in moves {
+    for again in ["Check the rest", "Check again"] {
+      if tab.is_visible(again) { tab.click(again) }
+    }
+
+    keep = choices(tab).find_where(label => label is "Keep it" | "I agree") else panic("no Keep it")
+    expect sides.last() != keep
+    sides.push(keep)
+    answer(tab, [
+      match move {
+        :keep => choices(tab)[keep]
+        :change => choices(tab)[1 - keep]
+        :skip => "Skip"
+      },
+    ])
+  }
+}
