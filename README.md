@@ -80,7 +80,8 @@ needs, new needs begin in the guided style.
   and Change it reopens the need or clears how often. A verdict stands until the person gives another
   on the same statement, or that statement leaves the request, and no step of a helper's erases an I
   disagree. The request's status says Draft until every statement has been reviewed.
-- Only tested: the review's screens.
+- Only tested: the review's screens, where Keep it and Change it swap sides from each statement to
+  the next.
 
 **A sitting ends after 30 minutes with no answer.**
 - Proved: a step that comes later than that, by the device's clock, ends the sitting, and one that comes

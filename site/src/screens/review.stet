@@ -30,14 +30,24 @@ view Review() {
   // Check again shows these once more. Each keeps its verdict until it's given another.
   var again: List<Statement> = []
 
+  // The choices swap sides at each turn, so that tapping one spot doesn't wave everything through.
+  // Counting what's been checked carries that on from an earlier sitting.
+  var turn = saved.form.statements().size - saved.form.unreviewed().size
+
   live statements = saved.form.statements()
   live next = @statements.first_where(it => {
     (saved.form.verdict(it) is none or @again.has(it)) and not @skipped.has(it)
   })
 
   fn give_verdict(statement: Statement, verdict: Verdict) {
+    @turn += 1
     @again.retain(other => other != statement)
     sitting.take_step(:review(statement, verdict))
+  }
+
+  fn skip(statement: Statement) {
+    @turn += 1
+    @skipped.push(statement)
   }
 
   fn check(again: [Statement]) {
@@ -51,8 +61,9 @@ view Review() {
       statement={statement}
       number={index + 1}
       total={@statements.size}
+      verdicts={if @turn % 2 == 0 { [Verdict.keep, :change] } else { [Verdict.change, :keep] }}
       on.verdict={give_verdict(statement, value)}
-      on.skip={@skipped.push(statement)}
+      on.skip={skip(statement)}
     />
   } else {
     <Finished on.resume={check([])} on.restart={check(saved.form.statements())}/>
@@ -66,11 +77,15 @@ table verdict_label(statement: Statement, verdict: Verdict) -> Str {
   _          | :change => "Change it"
 }
 
-view ReviewOne(statement: Statement, number: Int, total: Int, on.verdict: Verdict, on.skip) {
+view ReviewOne(
+  statement: Statement,
+  number: Int,
+  total: Int,
+  verdicts: [Verdict],
+  on.verdict: Verdict,
+  on.skip,
+) {
   var pick: Verdict? = none
-
-  // The choices swap sides each time, so that tapping one spot doesn't wave everything through.
-  live verdicts = if number % 2 == 1 { [Verdict.keep, :change] } else { [Verdict.change, :keep] }
 
   <div class="statement {tone(statement)}">
     <StatementSymbols statement={statement}/>
@@ -82,7 +97,7 @@ view ReviewOne(statement: Statement, number: Int, total: Int, on.verdict: Verdic
     <SayAgain text={stating(statement).text()}/>
   </div>
   <Choices layout={:across}>
-    for verdict in @verdicts {
+    for verdict in verdicts {
       <Choice
         label={verdict_label(statement, verdict)}
         is_chosen={@pick == verdict}
