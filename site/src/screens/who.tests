@@ -116,3 +116,13 @@ test "Enter in the name's field begins a helper's sitting, in place of the perso
   tab.press_in("Helper's name", "enter")
   expect tab.texts(css(".who")) == [badge]
 }
+
+test "a helper who gives their name, and then taps Home, isn't taken for the person" {
+  tab = open_topic("Calls")
+  hand_over(tab)
+  tab.click("I am a helper")
+  tab.type("Helper's name", "Sam")
+  tab.click("Home")
+  tab.click("Calls")
+  expect heading(tab) == "Who is answering?"
+}
