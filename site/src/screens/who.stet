@@ -16,6 +16,9 @@ pub view AskWho(on.done) {
   var role: Role? = none
   var helper_name = ""
 
+  // Otherwise whoever left this question unanswered would carry on as the last answerer.
+  tested claim sitting.answerer is none
+
   fn begin() {
     if @role == :helper { sitting.begin_as_helper(@helper_name) } else { sitting.begin_as_me() }
     on.done()

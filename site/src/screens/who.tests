@@ -126,3 +126,12 @@ test "a helper who gives their name, and then taps Home, isn't taken for the per
   tab.click("Calls")
   expect heading(tab) == "Who is answering?"
 }
+
+test "once the page has asked who is answering, nobody is until they've said so" {
+  tab = open_tab("/?screen=calls")
+  if each(true, false) { answer(tab, ["I had the stroke"]) } else { be_helper(tab, "Sam") }
+  hand_over(tab)
+  for label in ["I had the stroke", "I am a helper"][..each(0..=2)] { tab.click(label) }
+  if each(true, false) { tab.click("Home") } else { tab.back() }
+  expect not tab.is_visible(css(".who"))
+}
