@@ -61,8 +61,8 @@ needs, new needs begin in the guided style.
 - Checked by the compiler: only `saved.apply` applies a step, and only the sitting may call it. Only
   the screen that asks who is answering may begin a sitting. Nothing else writes where the form is
   kept, but for the code that saves the name, sets Read aloud and erases.
-- Only tested: that this screen begins the sitting that was picked, that the sitting stays that
-  person's, and that the label is shown and spoken.
+- Only tested: that nobody is answering while this screen is shown, that it begins the sitting that was
+  picked, that the sitting stays that person's, and that the label is shown and spoken.
 - The page has to take people's word for who they are, and anyone can erase the whole form.
 
 **Conflicting replies are never a refusal.**
@@ -117,9 +117,9 @@ form. The views are in site/src/screens and site/src/symbols.
   answers too. One that they disagree with stays, with that noted beside it, even if the helper
   takes it back and gives it again. If a statement is reviewed twice, in two tabs or by Check again,
   the later verdict stands.
-- **A sitting ends** at Rest, at a reload, or after 30 minutes with no answer, which includes time that
-  the device spent asleep. The next one begins by asking who is answering. Helpers who give the same
-  name, or none, count as one helper.
+- **A sitting ends** at Rest, at a reload, at a tap on the badge that says who is answering, or after 30
+  minutes with no answer, which includes time that the device spent asleep. The next one begins by
+  asking who is answering. Helpers who give the same name, or none, count as one helper.
 - A browser keeps one person's form. Erasing it is under For family and helpers, and is asked twice.
 - The page is in English, and is always dark on light.
 

@@ -93,8 +93,8 @@ fn act(tab: BrowserTab, edit model: Model, topic: Topic, action: Action) {
     :say_twice(which, one, other) => say_each(tab, edit model, need_in(topic, which), [one, other])
     :change_it(which) => {
       need = need_in(topic, which)
-      if not model.needs.has(need) { return }
       answer(tab, ["I had the stroke"])
+      if not model.needs.has(need) { return }
       tab.click("Check my request")
       if skip_to(tab, need) { answer(tab, ["Change it"]) }
       model.needs[need].rounds.clear()

@@ -8,8 +8,10 @@ import ../wording { Phrase }
 type Role = me | helper
 
 pub view WhoScreen() {
+  task end_sitting { sitting.end() }
+
   <title>"Who is answering?"</title>
-  <AskWho on.done={router.replace("?screen=home")}/>
+  if sitting.answerer is none { <AskWho on.done={router.replace("?screen=home")}/> }
 }
 
 pub view AskWho(on.done) {
