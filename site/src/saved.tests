@@ -95,3 +95,13 @@ test "erasing leaves no name, no advice and no sitting for the next person" {
 
   expect not tab.is_visible(css(".who"))
 }
+
+test "what's erased stays erased, even if the device is full" {
+  tab = open_filled_form()
+  tab.set_storage_full(true)
+  begin_erasing(tab)
+  tab.click("Erase them")
+  tab.click("Empty the form")
+  tab.reload()
+  expect tab.texts(css(".mark")).is_empty()
+}
