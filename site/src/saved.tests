@@ -1,4 +1,4 @@
-import test_tabs { BrowserTab, css, open_tab, role }
+import test_tabs { BrowserTab, TabStorageArea, css, open_tab, role }
 import ./helpers { answer, heading, open_filled_form, open_topic, press_again }
 
 with test_tabs
@@ -6,6 +6,10 @@ with test_tabs
 fn begin_erasing(tab: BrowserTab) {
   tab.click("For family and helpers")
   tab.click("Erase everything")
+}
+
+fn stored_texts(tab: BrowserTab) -> List<Text> {
+  TabStorageArea.all.flat_map(area => tab.stored_keys(area).filter_map(it => tab.stored(area, it)))
 }
 
 test "a rest ends the sitting, and a recheck can wait for the next one" {
@@ -104,4 +108,23 @@ test "what's erased stays erased, even if the device is full" {
   tab.click("Empty the form")
   tab.reload()
   expect tab.texts(css(".mark")).is_empty()
+}
+
+test "erasing leaves no name or answer anywhere, whatever state the storage is in" {
+  tab = open_filled_form()
+  if each(false, true) {
+    tab.store(:local, key, "Sam's damaged form")
+    tab.reload()
+    tab.click("Calls")
+    answer(tab, ["I had the stroke", "Yes"])
+    tab.click("Home")
+  }
+
+  tab.set_storage_full(each(false, true))
+  expect stored_texts(tab).any(text => text.contains("Sam"))
+  begin_erasing(tab)
+  tab.click("Erase them")
+  tab.click("Empty the form")
+  expect tab.count(css(".mark")) == 0
+  expect not stored_texts(tab).any(text => text.contains("Sam") or text.contains("rounds"))
 }
