@@ -32,6 +32,9 @@ pub fn apply(by: Answerer, step: Step) {
 pub fn erase() {
   @slot.set(Saved { form: Form() })
 
+  // A full device may refuse even an empty form, but it lets a key be removed.
+  if @slot.has_failed { _ = Storage.set(:local, key, none) }
+
   // The slot keeps copies of text that it couldn't read in full, and they hold answers too.
   for suffix in ["unread", "replaced"] { _ = Storage.set(:local, "{key}.{suffix}", none) }
 }
