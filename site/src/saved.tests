@@ -26,6 +26,15 @@ test "a rest ends the sitting, and a recheck can wait for the next one" {
   expect tab.texts(css(".mark")) == ["Help"]
 }
 
+// A killed browser can undo the last minute of saves, in every area but `:unsent`.
+test "each answer is saved where it outlasts a browser that's killed" {
+  tab = open_topic("Calls")
+  answer(tab, ["Yes", "Skip", "Skip", "With a helper"])
+  for lost in tab.stored_keys(:local) { tab.store(:local, lost, none) }
+  tab.visit("/")
+  expect tab.texts(css(".mark")) == ["Help"]
+}
+
 test "when saving fails, the page says so, and the request can still be made" {
   tab = open_topic("Calls")
   tab.set_storage_full(true)
