@@ -120,7 +120,9 @@ form. The views are in site/src/screens and site/src/symbols.
 - **A sitting ends** at Rest, at a reload, at a tap on the badge that says who is answering, or after 30
   minutes with no answer, which includes time that the device spent asleep. The next one begins by
   asking who is answering. Helpers who give the same name, or none, count as one helper.
-- A browser keeps one person's form. Erasing it is under For family and helpers, and is asked twice.
+- A browser keeps one person's form, where it outlasts a crash or a flat battery. A form that an earlier
+  version saved is moved there at its next save, and that version can't see it afterward. Erasing is
+  under For family and helpers, and is asked twice.
 - The page is in English, and is always dark on light.
 
 It uses Stet's look, icons and dialog. It leaves out toasts, because a notice that fades may be gone

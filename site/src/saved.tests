@@ -12,6 +12,13 @@ fn stored_texts(tab: BrowserTab) -> List<Text> {
   TabStorageArea.all.flat_map(area => tab.stored_keys(area).filter_map(it => tab.stored(area, it)))
 }
 
+// Leaves the form where earlier versions of the page kept it.
+fn move_to_earlier_place(tab: BrowserTab) {
+  tab.store(:local, key, tab.stored(:unsent, key))
+  tab.store(:unsent, key, none)
+  tab.reload()
+}
+
 test "a rest ends the sitting, and a recheck can wait for the next one" {
   tab = open_topic("Calls")
   answer(tab, ["Yes", "Skip", "Skip"])
@@ -35,6 +42,31 @@ test "each answer is saved where it outlasts a browser that's killed" {
   expect tab.texts(css(".mark")) == ["Help"]
 }
 
+test "a form from an earlier version carries on, and its old copy goes once it's been saved" {
+  tab = open_filled_form()
+  move_to_earlier_place(tab)
+  expect tab.texts(css(".mark")) == ["Help", "On my own", "Not settled"]
+
+  is_full = each(false, true)
+  tab.set_storage_full(is_full)
+  tab.click("Calls")
+  answer(tab, ["I had the stroke", "Yes"])
+  tab.visit("/")
+  expect tab.texts(css(".tint-shopping .mark")) == ["Help", "On my own", "Not settled"]
+  expect tab.count(css(".tint-calls .mark")) == if is_full { 0 } else { 1 }
+  expect (tab.stored(:local, key) is not none) == is_full
+}
+
+test "a damaged form from an earlier version is reported until there's a new one" {
+  tab = open_tab("/?screen=calls")
+  tab.store(:local, key, "not a form")
+  tab.reload()
+  expect tab.has_text(role(:alert), "could not be read")
+  answer(tab, ["I had the stroke", "Yes"])
+  expect tab.count(role(:alert)) == 0
+  expect tab.stored(:local, key) == "not a form"
+}
+
 test "when saving fails, the page says so, and the request can still be made" {
   tab = open_topic("Calls")
   tab.set_storage_full(true)
@@ -49,23 +81,23 @@ test "when saving fails, the page says so, and the request can still be made" {
 
 test "damaged answers are reported, and erasing removes the copy that's kept of them" {
   tab = open_tab("/")
-  tab.store(:local, key, "not a form")
+  tab.store(:unsent, key, "not a form")
   tab.reload()
   expect tab.has_text(role(:alert), "could not be read")
   begin_erasing(tab)
   tab.click("Erase them")
   tab.click("Empty the form")
-  expect tab.stored_keys(:local).filter(it => it.starts_with(key)) == [key]
+  expect tab.stored_keys(:unsent).filter(it => it.starts_with(key)) == [key]
 }
 
 test "typing a name, or clearing it, leaves the answers as they were" {
   tab = open_filled_form()
   tab.click("See my request")
-  earlier = tab.stored(:local, key)
+  earlier = tab.stored(:unsent, key)
   tab.type("My name", "Ada")
-  expect tab.stored(:local, key) != earlier
+  expect tab.stored(:unsent, key) != earlier
   tab.type("My name", "")
-  expect tab.stored(:local, key) == earlier
+  expect tab.stored(:unsent, key) == earlier
 }
 
 test "erasing takes two answers" {
@@ -96,14 +128,14 @@ test "erasing leaves no name, no advice and no sitting for the next person" {
   tab.click("See my request")
   tab.type("My name", "Ada")
   tab.click("Home")
-  for name in ["Ada", "Sam"] { expect (tab.stored(:local, key) else "").contains(name) }
+  for name in ["Ada", "Sam"] { expect (tab.stored(:unsent, key) else "").contains(name) }
   expect tab.is_visible(css(".who"))
 
   begin_erasing(tab)
   tab.click("Erase them")
   tab.click("Empty the form")
   for name in ["Ada", "Sam"] {
-    expect tab.stored_keys(:local).all(it => not (tab.stored(:local, it) else "").contains(name))
+    expect tab.stored_keys(:unsent).all(it => not (tab.stored(:unsent, it) else "").contains(name))
   }
 
   expect not tab.is_visible(css(".who"))
@@ -121,8 +153,10 @@ test "what's erased stays erased, even if the device is full" {
 
 test "erasing leaves no name or answer anywhere, whatever state the storage is in" {
   tab = open_filled_form()
+  area = each(TabStorageArea.unsent, TabStorageArea.local)
+  if area == :local { move_to_earlier_place(tab) }
   if each(false, true) {
-    tab.store(:local, key, "Sam's damaged form")
+    tab.store(area, key, "Sam's damaged form")
     tab.reload()
     tab.click("Calls")
     answer(tab, ["I had the stroke", "Yes"])

@@ -74,10 +74,10 @@ test "Change it is heard, even if another tab has just kept the same statement" 
   // Another browser keeps the first statement, and its save reaches this tab without a word, as it
   // does a tab that's frozen.
   other = open_tab("/", browser: "other")
-  other.store(:local, "support-request", tab.stored(:local, "support-request"))
+  other.store(:unsent, "support-request", tab.stored(:unsent, "support-request"))
   other.click("Check my request")
   answer(other, ["I had the stroke", "Keep it"])
-  tab.store(:local, "support-request", other.stored(:local, "support-request"), is_heard: false)
+  tab.store(:unsent, "support-request", other.stored(:unsent, "support-request"), is_heard: false)
 
   expect heading(tab) == "I want help buying food."
   answer(tab, ["Change it"])
