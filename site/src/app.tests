@@ -44,6 +44,14 @@ test "the choices stay put from one question to the next, and nothing has to be 
   expect heading(tab) == "Calls. Thank you."
 }
 
+test "on a phone, the warning that saving has failed doesn't hide Next" {
+  tab = open_topic("Calls")
+  tab.resize(360, 640)
+  tab.set_storage_full(true)
+  answer(tab, ["Yes"])
+  expect not tab.bounding_box(css(".trouble")).overlaps(tab.bounding_box("Next"))
+}
+
 test "the request says where on the screen each tap really was" {
   set_time_limit(120s)
   (width, height) = each((1280, 720), (360, 640))
