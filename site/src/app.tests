@@ -52,6 +52,31 @@ test "on a phone, the warning that saving has failed doesn't hide Next" {
   expect not tab.bounding_box(css(".trouble")).overlaps(tab.bounding_box("Next"))
 }
 
+test "the warning that saving has failed covers no button of a question, and moves no choice" {
+  set_time_limit(120s)
+  (width, height) = each((1280, 720), (360, 640), (800, 380))
+  tab = open_topic("Calls")
+  tab.resize(width, height)
+  places = tab.bounding_boxes(css(".choice"))
+  tab.set_storage_full(true)
+  answer(tab, ["Yes"])
+  expect tab.bounding_boxes(css(".choice")) == places
+
+  // A recheck, how often, the review, and who is answering.
+  steps: List<List<Text>> = [
+    ["Skip", "Skip"],
+    ["With a helper", "Next"],
+    ["Home", "Check my request"],
+    [css(".who")],
+  ]
+
+  for labels in steps {
+    for label in labels { tab.click(label) }
+    warning = tab.bounding_box(css(".trouble"))
+    expect not tab.bounding_boxes(css("main button")).any(button => button.overlaps(warning))
+  }
+}
+
 test "the request says where on the screen each tap really was" {
   set_time_limit(120s)
   (width, height) = each((1280, 720), (360, 640))
