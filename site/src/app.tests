@@ -50,6 +50,7 @@ test "on a phone, the warning that saving has failed doesn't hide Next" {
   tab.set_storage_full(true)
   answer(tab, ["Yes"])
   expect not tab.bounding_box(css(".trouble")).overlaps(tab.bounding_box("Next"))
+  expect tab.texts(css(".progress p")) == ["Not saving answers."]
 }
 
 test "the warning that saving has failed covers no button of a question, and moves no choice" {

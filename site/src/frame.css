@@ -10,6 +10,9 @@
 
 .trouble { position: sticky; bottom: 0.5rem; margin-top: 1rem; padding: 0.6rem 1rem; border: 2px solid #a32a18; border-radius: 0.9rem; background: #fde8e4; font-size: 1.05rem; }
 
+/* A question fills the window, so there the warning would lie over Next. */
+main:has(:global(.moves)) ~ .trouble { position: static; }
+
 /* On a phone the words go under the icons, so that the bar stays on one row. */
 @media (max-width: 44rem) {
   .bar { gap: 0.35rem; }

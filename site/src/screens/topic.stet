@@ -63,7 +63,14 @@ view Questions(topic: Topic) {
 view Progress(topic: Topic, need: Need?) {
   <div class="progress">
     <p>
-      if need is some(it) { {cue(saved.form.own.standing(it))} } else { "Last one." }
+      // The full warning is below the question, where it may be out of sight.
+      if saved.has_failed {
+        <b>"Not saving answers."</b>
+      } else if need is some(it) {
+        {cue(saved.form.own.standing(it))}
+      } else {
+        "Last one."
+      }
     </p>
     <progress aria-label="Progress" max="100" value={saved.form.own.percent_done(topic)}></progress>
   </div>
