@@ -98,8 +98,8 @@ tabs save within a few milliseconds, the browser may lose one step.
 The order of the questions, saving, erasing, and the request's other words and notes are only tested.
 One test compares the whole page, from taps to the copied request, with a plain model. The compiler
 refuses code that makes a web request, or loads a picture or the like by its address. The tests check
-what's given to the voice, but nobody has listened to it. Nothing checks that the drawing of a topic or
-a need is the right one.
+what's given to the voice, but nobody has listened to it. They also check that each topic and each need
+has its own drawing on every screen.
 
 The rules are in site/src, in questions, rounds, inquiry, answers, form, request and sitting, and
 promises.stet states them for a whole form. package.stet and app.stet limit which code may write the
