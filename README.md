@@ -51,7 +51,7 @@ needs, new needs begin in the guided style.
 - Proved: a need never becomes firm while all of the person's replies about it are in one position,
   and reviewing a statement never makes a need firm.
 - Only tested: that the page draws each choice on the side that's recorded, at two window sizes, and
-  in the same place from one question to the next, at three.
+  in the same place from one question to the next, at five. Two of those have to be scrolled.
 
 **A helper's answers stay the helper's.**
 - Proved: every step is applied as whoever the sitting belongs to, and beginning as a helper never

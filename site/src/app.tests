@@ -1,4 +1,4 @@
-import test_tabs { css, open_tab }
+import test_tabs { becomes_true, css, open_tab }
 import ./helpers { answer, footings, heading, open_filled_form, open_topic }
 
 with test_tabs
@@ -42,6 +42,21 @@ test "the choices stay put from one question to the next, and nothing has to be 
   }
 
   expect heading(tab) == "Calls. Thank you."
+}
+
+test "in a window that's too short, scrolling to Next doesn't move the recheck's choices" {
+  set_time_limit(120s)
+  (width, height) = each((320, 454), (568, 320))
+  tab = open_topic("Calls")
+  tab.resize(width, height)
+  answer(tab, ["Not sure", "Skip", "Skip"])
+  places = tab.bounding_boxes(css(".choice"))
+  tab.click("with help")
+  tab.scroll_by("with help", 0.0, 60.0)
+  expect becomes_true(2s, () => tab.bounding_boxes(css(".choice")) != places)
+  tab.click("Next")
+  expect heading(tab) == "Pick a box for calling the doctor."
+  expect tab.bounding_boxes(css(".choice")) == places
 }
 
 test "on a phone, the warning that saving has failed doesn't hide Next" {
