@@ -7,6 +7,26 @@ answers apart from uncertain ones. It's a page with no server, and the answers s
 It's written in Stet, whose pages are experimental. It has been tried only in Chromium, and not yet
 by people with aphasia or their therapists. It isn't a clinical assessment.
 
+## Open questions for the owner
+
+The brief doesn't settle these, and each can do harm. The first two should be decided before a release.
+
+1. **Should tapping left and right by turns confirm anything?** Today it makes all three of a topic's
+   needs firm, some of them as refusals, and the same rhythm can keep every statement in the review.
+   The form could hold such answers as not settled, but some sincere answers have that rhythm too.
+2. **May Read aloud use a server's voice?** It does if the browser lists no English voice of its own,
+   which sends the questions, the picks and the statements to the browser's maker. It could stay silent.
+3. **Should a conflict in the second round bring a third?** After a Not sure and then a conflict, the
+   need is left as not settled, with no other style tried. A third round is up to two more questions.
+4. **Should How often be asked afresh?** If every wish for help in a topic is withdrawn, and a new one
+   is made, the old answer comes back. It's reviewed again, but isn't asked again.
+5. **Should Rest, handing over or erasing end the sitting in every tab?** Another tab stays with its
+   answerer for up to 30 minutes. Ending it would stop a person and a helper using two windows at once.
+6. **Should a helper have to give a name?** Two who give none, or the same one, replace each other's
+   answers.
+7. **Should erasing, or changing the request's name, be for the person alone?** Anyone can do either,
+   and with no passwords, anyone can also say that they're the person.
+
 ## Using it
 
 1. Pick any topic, and say who is answering.
@@ -93,7 +113,8 @@ needs, new needs begin in the guided style.
 **Where the proofs stop.** They begin at the steps that a screen hands over, and end at the request's
 statements and words. No proof says what's drawn. Those about the sitting rest on Stet's experimental
 model of a page. None covers saving and loading, or a saved form that's been edited by hand, and if two
-tabs save within a few milliseconds, the browser may lose one step.
+tabs save within about a tenth of a second, the browser may lose one step. That answers outlast a
+killed browser was tried by hand, and a test checks only where they're kept.
 
 The order of the questions, saving, erasing, and the request's other words and notes are only tested.
 One test compares the whole page, from taps to the copied request, with a plain model. The compiler
@@ -110,8 +131,8 @@ form. The views are in site/src/screens and site/src/symbols.
 - **Can someone decline help after a conflict?** Yes, but only by two new answers that agree. Two out
   of three aren't enough, even with a Not sure between them, and the request says that earlier answers
   were different.
-- **Two answers can agree by chance.** Tapping at random, or left and right by turns, can make a need
-  firm. That's what the review is for, and Show each reply lets a reader judge for themselves.
+- **Two answers can agree by chance.** Tapping at random can make a need firm. The review is a chance
+  to catch that, and Show each reply lets a reader judge for themselves.
 - **How often** is a detail. It's asked once, only where help is firmly wanted, and is never called firm.
 - **Change it** reopens an answer, and never turns it into its opposite. The person reviews a helper's
   answers too. One that they disagree with stays, with that noted beside it, even if the helper
