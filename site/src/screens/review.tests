@@ -127,6 +127,8 @@ test "a helper who takes an answer back and gives it again doesn't erase I disag
   tab.visit("/?screen=shopping")
   be_helper(tab, "Sam")
   tab.click("Carrying bags: {each("No answer", "Manages alone")}")
+  tab.reload()
+  be_helper(tab, each("Sam", "sam"))
   tab.click("Carrying bags: Needs help")
   tab.visit("/?screen=request")
   expect tab.texts(css(".part-helpers .remarks"))
