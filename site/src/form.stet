@@ -53,6 +53,13 @@ pub fn Form.advice_from(self, helper: Str, need: Need) -> Wish? {
   @advice.first_where(it => it.helper == helper and it.need == need)?.wish
 }
 
+// Every helper whom the form names, even if all that's left of theirs is an "I disagree".
+pub fn Form.helpers(self) -> List<Text> {
+  (@statements() + @reviews.map(review => review.statement)).filter_map(statement => {
+    if statement is :advice(advice) { some(advice.helper) } else { none }
+  })
+}
+
 pub fn Form.verdict(self, statement: Statement) -> Verdict? {
   @reviews.first_where(it => it.statement == statement)?.verdict
 }

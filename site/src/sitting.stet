@@ -36,8 +36,8 @@ pub fn begin_as_helper(typed: Str) {
   claim @answerer is some(:helper(_))
 
   name = unicode.trim(typed)
-  known = saved.form.advice.first_where(it => unicode.name_key(it.helper) == unicode.name_key(name))
-  begin(:helper(if known is some(advice) { advice.helper } else { name }))
+  known = saved.form.helpers().first_where(it => unicode.name_key(it) == unicode.name_key(name))
+  begin(:helper(known else name))
 }
 
 fn begin(answerer: Answerer) {
