@@ -156,3 +156,24 @@ test "in every style, both choices are drawn as what they mean" {
     "Just me: my face, Me and a helper: both faces",
   ]
 }
+
+test "tapping left and right by turns settles nothing, in one topic or in all three" {
+  set_time_limit(120s)
+  sides = [css(".choice:first-child"), css(".choice:last-child")]
+  var turn = each(0, 1)
+  visits: List<List<Topic>> = [[:calls], [:shopping], [:outings], [:shopping, :calls, :outings]]
+  topics = visits[each(0..4)]
+  tab = open_topic(topics[0].label)
+  for topic in topics {
+    tab.click("Home")
+    tab.click(topic.label)
+    while tab.is_visible("Skip") {
+      expect not heading(tab).starts_with("How often")
+      answer(tab, [sides[turn % 2]])
+      turn += 1
+    }
+
+    expect statements(tab) == topic.needs().map(need => "Please ask me about {need.doing}.")
+    expect footings(tab) == List.filled(3, Text("Not settled. My answers did not match."))
+  }
+}
