@@ -69,3 +69,76 @@ test "how often is asked only where help is firmly wanted, and lapses if that ch
   for need in Topic.shopping.needs() { answers.reopen(need) }
   expect answers.pace(:shopping) is none
 }
+
+type Tap = first | second | not_sure
+
+// Answers that the other topics hold, which can change the style that a new topic is asked in.
+fn answers_elsewhere(topic: Topic, taps: [(Need, Tap)]) -> Answers {
+  var answers = Answers()
+  for (need, tap) in taps {
+    if need.topic == topic { continue }
+    if answers.next_question(need) is none { answers.reopen(need) }
+    question = answers.next_question(need) else panic("a reopened need has a question")
+    expect answers.add_reply(need, Reply {
+      question,
+      tapped: Side.from_name(tap.name),
+      at: Clock.now(),
+    })
+  }
+
+  answers
+}
+
+test "tapping by turns never makes a need firm" (
+  topic: Topic,
+  start: Side,
+  elsewhere: List<(Need, Tap)>,
+) {
+  var answers = answers_elsewhere(topic, elsewhere), side = start
+  while answers.prompts(topic).first() is some(:about(need, question)) {
+    expect answers.add_reply(need, Reply { question, tapped: side, at: Clock.now() })
+    expect answers.standing(need) is :open(_)
+    side = opposite(side)
+  }
+
+  expect topic.needs().all(need => answers.standing(need) == :open(:mixed))
+}
+
+test "any mix of wishes is firm after six questions, with no two in a row about one need" (
+  topic: Topic,
+  elsewhere: List<(Need, Tap)>,
+) {
+  wishes = Map.of(topic.needs(), need => (need, Wish.all[each(0..2)]))
+  var answers = answers_elsewhere(topic, elsewhere), asked = List<Need>()
+  while answers.prompts(topic).first() is some(:about(need, question)) {
+    expect asked.last() != need
+    tapped = Side.all.first_where(side => question.wish_at(side) == wishes[need])
+    expect answers.add_reply(need, Reply { question, tapped, at: Clock.now() })
+    asked.push(need)
+  }
+
+  expect asked.size == 6
+  for need, wish in wishes { expect answers.standing(need) == :firm(wish) }
+}
+
+test "two needs that are asked again take turns too, whatever the third one holds" (
+  topic: Topic,
+  taps: List<Tap>,
+) {
+  third = topic.needs()[each(0..3)]
+  var answers = Answers()
+  _ = answer_all(edit answers, topic, question => question.help_side)
+  for need in topic.needs() { answers.reopen(need) }
+  for tap in taps + [Tap.not_sure, :not_sure] {
+    question = answers.next_question(third) else break
+    expect answers.add_reply(third, Reply {
+      question,
+      tapped: Side.from_name(tap.name),
+      at: Clock.now(),
+    })
+  }
+
+  asked = answer_all(edit answers, topic, _ => Side.first).map(it => it.0)
+  expect asked.size == 8
+  for i in 1..asked.size { expect asked[i] != asked[i - 1] }
+}

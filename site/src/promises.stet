@@ -1,6 +1,6 @@
 // What holds over a whole form, however many steps and sittings it takes.
 import ./form { Answerer, Form, Step, could_change }
-import ./needs { Need }
+import ./needs { Need, Topic }
 import ./questions { Reply, Side, Wish, opposite }
 
 // One spot on the screen falls on one of two choices that are side by side, and on one of two that
@@ -88,4 +88,18 @@ pub fn answer_twice(
   }
 
   say(edit form, need, second, at)
+}
+
+// In any form, the person taps one side and the other by turns, straight through a new topic.
+pub fn tap_by_turns(edit form: Form, topic: Topic, start: Side, taps: Size, at: Moment) {
+  proved require every need in topic.needs() { form.own.standing(need) == :not_asked }
+
+  // Wherever they stop, nothing is firm.
+  claim every need in topic.needs() { form.own.standing(need) is not :firm(_) }
+
+  for done in 0..taps {
+    some(:about(need, question)) = form.own.prompts(topic).first() else return
+    tapped = if done % 2 == 0 { start } else { opposite(start) }
+    form.apply(:me, :reply(need, Reply { question, tapped, at }))
+  }
 }
