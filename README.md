@@ -11,9 +11,6 @@ by people with aphasia or their therapists. It isn't a clinical assessment.
 
 The brief doesn't settle these, and each can do harm. The first two should be decided before a release.
 
-1. **Should tapping left and right by turns confirm anything?** Today it makes all three of a topic's
-   needs firm, some of them as refusals, and the same rhythm can keep every statement in the review.
-   The form could hold such answers as not settled, but some sincere answers have that rhythm too.
 2. **May Read aloud use a server's voice?** It does if the browser lists no English voice of its own,
    which sends the questions, the picks and the statements to the browser's maker. It could stay silent.
 3. **Should a conflict in the second round bring a third?** After a Not sure and then a conflict, the
@@ -57,6 +54,10 @@ A conflict or a Not sure brings a new round in the next style. After two rounds 
 not settled, until the person asks to answer again. Once a yes or a no has been contradicted for two
 needs, new needs begin in the guided style.
 
+A topic's middle need takes every second turn, and the other two share the rest. So answers that
+agree go A B C B A C, and someone who taps left and right by turns meets each recheck on the same
+side as its question.
+
 ## The rules, and what's proved
 
 **Two agreeing answers, asked in different ways.**
@@ -72,6 +73,16 @@ needs, new needs begin in the guided style.
   and reviewing a statement never makes a need firm.
 - Only tested: that the page draws each choice on the side that's recorded, at two window sizes, and
   in the same place from one question to the next, at five. Two of those have to be scrolled.
+
+**Tapping by turns confirms nothing in a new topic.**
+- Proved: in a topic with no replies yet, answered straight through with no Skip or Not sure, tapping
+  the first side and the second by turns makes no need firm at any point. That holds from either side,
+  whatever the other topics hold.
+- Only tested: that the page shows the questions in that order, and that any mix of wishes is still
+  firm after six questions, with no two in a row about one need.
+- The limits: a need that's asked again by itself can't tell a rhythm from an answer, and a Skip or a
+  Not sure can put the turns out of step. A rhythm may still keep each statement in the review, which
+  confirms nothing.
 
 **A helper's answers stay the helper's.**
 - Proved: every step is applied as whoever the sitting belongs to, and beginning as a helper never
@@ -116,15 +127,16 @@ model of a page. None covers saving and loading, or a saved form that's been edi
 tabs save within about a tenth of a second, the browser may lose one step. That answers outlast a
 killed browser was tried by hand, and a test checks only where they're kept.
 
-The order of the questions, saving, erasing, and the request's other words and notes are only tested.
+The order of the questions in other cases, saving, erasing, and the request's other words and notes are only tested.
 One test compares the whole page, from taps to the copied request, with a plain model. The compiler
 refuses code that makes a web request, or loads a picture or the like by its address. The tests check
 what's given to the voice, but nobody has listened to it. They also check that each topic and each need
 has its own drawing on every screen.
 
 The rules are in site/src, in questions, rounds, inquiry, answers, form, request and sitting, and
-promises.stet states them for a whole form. package.stet and app.stet limit which code may write the
-form. The views are in site/src/screens and site/src/symbols.
+promises.stet states them for a whole form, with one long proof in rhythm.stet.
+package.stet and app.stet limit which code may write the form.
+The views are in site/src/screens and site/src/symbols.
 
 ## Where the brief was silent
 

@@ -55,8 +55,26 @@ pub fn Answers.next_question(self, need: Need) -> Question? {
   @inquiry(need).next_question(@opening(need))
 }
 
-// The questions that are due in a topic. The need that has had the fewest replies comes first,
-// which puts other questions between an answer and its recheck.
+// A recheck swaps the sides, so tapping left and right by turns would agree with itself if the
+// recheck came one or three turns later. So the middle need takes every second turn, and the others
+// share the rest, with the one that has had fewer replies first.
+//
+// Answers that agree go A B C B A C. Tapping by turns goes A B C B A B C B A C A C, where each
+// recheck is two or four turns after its question, and so gets a tap on the same side.
+pub fn Answers.asking_order(self, topic: Topic) -> List<Need> {
+  claim every need: Need { result.has(need) == (need.topic == topic) }
+
+  [a, b, c] = topic.needs() else panic("a topic has three needs")
+  (for_a, for_b, for_c) = (
+    @inquiry(a).replies_that_count(),
+    @inquiry(b).replies_that_count(),
+    @inquiry(c).replies_that_count(),
+  )
+  (sooner, later) = if for_a <= for_c { (a, c) } else { (c, a) }
+  if (for_a + for_b + for_c) % 2 == 1 { [b, sooner, later] } else { [sooner, later, b] }
+}
+
+// The questions that are due in a topic, in the order to ask them.
 pub fn Answers.prompts(self, topic: Topic) -> List<Prompt> {
   // It offers every question that's due, and none whose reply would be turned away.
   claim every need: Need {
@@ -69,16 +87,8 @@ pub fn Answers.prompts(self, topic: Topic) -> List<Prompt> {
     if prompt is :about(need, question) { @next_question(need) == question }
   }
 
-  var prompts = List<Prompt>()
-  in_order = topic.needs().sorted_by(need => @inquiry(need).replies_that_count())
-  for done, need in in_order {
-    invariant every earlier in in_order[..done] {
-      if @next_question(earlier) is some(due) { prompts.has(:about(earlier, due)) }
-    }
-
-    if @next_question(need) is some(question) { prompts.push(:about(need, question)) }
-  }
-
+  var prompts =
+    @asking_order(topic).filter_map(need => Prompt.about(need, try @next_question(need)))
   if @wants_help_with(topic) and not @paces.has(topic) { prompts.push(:how_often(topic)) }
   prompts
 }

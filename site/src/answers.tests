@@ -24,7 +24,7 @@ test "other questions come between an answer and its recheck" {
   var answers = Answers()
   expect answer_all(edit answers, :calls, question => question.help_side) == [
     (:doctor, :yes_or_no), (:family, :yes_or_no), (:ringing, :yes_or_no),
-    (:doctor, :pictures), (:family, :pictures), (:ringing, :pictures),
+    (:family, :pictures), (:doctor, :pictures), (:ringing, :pictures),
   ]
   expect answers.standing(:family) == :firm(:help)
   expect answers.standing(:bags) == :not_asked

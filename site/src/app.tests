@@ -1,4 +1,4 @@
-import test_tabs { becomes_true, css, open_tab }
+import test_tabs { BoundingBox, becomes_true, css, open_tab }
 import ./helpers { answer, footings, heading, open_filled_form, open_topic }
 
 with test_tabs
@@ -30,17 +30,17 @@ test "the choices stay put from one question to the next, and nothing has to be 
   tab = open_topic("Calls")
   tab.resize(width, height)
 
-  // Tapping the first choice each time gives six questions side by side, and then six stacked.
-  for _ in 0..2 {
-    places = tab.bounding_boxes(css(".choice"))
-    for _ in 0..6 {
-      expect tab.bounding_boxes(css(".choice")) == places
-      next = tab.bounding_box("Next")
-      expect next.y + next.height <= F64(height)
-      answer(tab, [css(".choice:first-child")])
-    }
+  // Tapping the first choice each time gives six questions side by side, and six stacked.
+  var by_layout = Map<Bool, List<List<BoundingBox>>>()
+  for _ in 0..12 {
+    is_stacked = tab.is_visible(css(".choices.down"))
+    by_layout.get_or_insert(is_stacked, []).push(tab.bounding_boxes(css(".choice")))
+    next = tab.bounding_box("Next")
+    expect next.y + next.height <= F64(height)
+    answer(tab, [css(".choice:first-child")])
   }
 
+  for _, places in by_layout { expect places == List.filled(6, places[0]) }
   expect heading(tab) == "Calls. Thank you."
 }
 

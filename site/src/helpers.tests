@@ -42,7 +42,7 @@ pub fn open_filled_form() -> BrowserTab {
   hand_over(tab)
   answer(tab, ["I had the stroke"])
   tab.click("Shopping")
-  answer(tab, ["Yes", "No", "Yes", "With a helper", "On my own", "On my own"])
+  answer(tab, ["Yes", "No", "Yes", "On my own", "With a helper", "On my own"])
   answer(tab, ["with help", "Fine alone", "Once a week"])
   tab.click("Go on")
   tab

@@ -2,6 +2,7 @@
 import ./form { Answerer, Form, Step, could_change }
 import ./needs { Need, Topic }
 import ./questions { Reply, Side, Wish, opposite }
+import ./rhythm
 
 // One spot on the screen falls on one of two choices that are side by side, and on one of two that
 // are stacked.
@@ -98,8 +99,17 @@ pub fn tap_by_turns(edit form: Form, topic: Topic, start: Side, taps: Size, at: 
   claim every need in topic.needs() { form.own.standing(need) is not :firm(_) }
 
   for done in 0..taps {
+    invariant every need in topic.needs() {
+      rhythm.is_on_beat(form.own.inquiry(need), need, done, start)
+    }
+
+    proof rhythm.next_keeps_time(form.own, topic, done, start)
     some(:about(need, question)) = form.own.prompts(topic).first() else return
-    tapped = if done % 2 == 0 { start } else { opposite(start) }
-    form.apply(:me, :reply(need, Reply { question, tapped, at }))
+    rhythm.tap(edit form, need, question, done, start, at)
+    prove every it in topic.needs() {
+      rhythm.is_on_beat(form.own.inquiry(it), it, done + 1, start)
+    } by {
+      rhythm.others_wait(form.own.inquiry(it), need, it, done, start)
+    }
   }
 }

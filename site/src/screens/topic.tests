@@ -9,11 +9,14 @@ test "an answer is rechecked later, in other words and with the sides swapped" {
   tab = open_topic("Shopping")
   expect heading(tab) == "Do you want help buying food?"
   expect choices(tab) == ["Yes", "No"]
-  answer(tab, ["Yes", "Yes"])
+  answer(tab, ["Yes"])
+  expect heading(tab) == "Do you want help carrying bags?"
+  expect choices(tab) == ["Yes", "No"]
+  answer(tab, ["Yes"])
   expect heading(tab) == "Do you want help paying?"
   expect choices(tab) == ["No", "Yes"]
   answer(tab, ["No"])
-  expect heading(tab) == "Buying food. Which do you want?"
+  expect heading(tab) == "Carrying bags. Which do you want?"
   expect choices(tab) == ["On my own", "With a helper"]
   expect tab.is_visible("Once more, to be sure.")
 }
@@ -45,7 +48,7 @@ test "a choice can be changed until Next, and a double tap on Next answers once"
 
 test "a skipped question comes back at the next visit" {
   tab = open_topic("Outings")
-  answer(tab, ["Skip", "Yes"])
+  answer(tab, ["Skip", "Yes", "Yes"])
   tab.click("Home")
   tab.click("Outings")
   expect heading(tab) == "Do you want help taking the bus?"
@@ -61,7 +64,7 @@ test "a pick doesn't carry over when another tab answers the same question" {
 
 test "the summary tells firm answers from mixed ones, and the first screen marks them" {
   tab = open_topic("Shopping")
-  answer(tab, ["Yes", "No", "Yes", "With a helper", "On my own", "On my own", "Skip"])
+  answer(tab, ["Yes", "No", "Yes", "On my own", "With a helper", "On my own", "Skip"])
   expect heading(tab) == "How often do you want help with shopping?"
   expect choices(tab) == ["Once a week", "Some days", "Every day"]
   expect tab.count(css(".choice circle.paint-helper")) == 1 + 3 + 7
@@ -176,4 +179,31 @@ test "tapping left and right by turns settles nothing, in one topic or in all th
     expect statements(tab) == topic.needs().map(need => "Please ask me about {need.doing}.")
     expect footings(tab) == List.filled(3, Text("Not settled. My answers did not match."))
   }
+}
+
+test "someone who means the same each time has three firm answers after six questions" {
+  tab = open_topic("Calls")
+  var asked = List<Text>()
+  for label in ["No", "No", "Yes", "On my own", "On my own", "With a helper"] {
+    asked.push(heading(tab))
+    answer(tab, [label])
+  }
+
+  expect asked == [
+    "Do you want help calling the doctor?",
+    "Do you want help calling family?",
+    "Do you want help answering the phone?",
+    "Calling family. Which do you want?",
+    "Calling the doctor. Which do you want?",
+    "Answering the phone. Which do you want?",
+  ]
+  expect heading(tab) == "How often do you want help with calls?"
+  answer(tab, ["Skip"])
+  tab.visit("/?screen=request")
+  expect statements(tab) == [
+    "I want help answering the phone.",
+    "I want to call the doctor on my own.",
+    "I want to call family on my own.",
+  ]
+  expect tab.texts(css(".remarks")) == List.filled(3, Text("I have not checked this yet."))
 }

@@ -46,13 +46,14 @@ test "each topic and each need has its own drawing, on every screen that shows o
   hand_over(tab)
   answer(tab, ["I had the stroke"])
   tab.click(topic.label)
-  for choice in ["Not sure", "with help", "Help, please"] {
-    for need in topic.needs() {
-      expect heading(tab).contains(need.doing) or heading(tab).contains(need.verb)
-      tab.click(choice)
-      expect subjects(tab, "main") == [need.label]
-      tab.click("Next")
-    }
+  var replies = [0; 3]
+  for place in [0, 1, 2, 1, 0, 1, 2, 0, 2] {
+    need = topic.needs()[place]
+    expect heading(tab).contains(need.doing) or heading(tab).contains(need.verb)
+    tab.click(["Not sure", "with help", "Help, please"][replies[place]])
+    expect subjects(tab, "main") == [need.label]
+    tab.click("Next")
+    replies[place] += 1
   }
 
   expect subjects(tab, "main") == [topic.label]
