@@ -171,3 +171,18 @@ test "erasing leaves no name or answer anywhere, whatever state the storage is i
   expect tab.count(css(".mark")) == 0
   expect not stored_texts(tab).any(text => text.contains("Sam") or text.contains("rounds"))
 }
+
+// An earlier version saved this. Help buying food, every day, has been withdrawn, and carrying bags
+// is waiting for its recheck.
+const hidden_how_often: [u8] = embed "samples/hidden_how_often.json"
+
+test "a how often that an earlier version kept out of sight never comes back" {
+  tab = open_tab("/?screen=shopping")
+  tab.store(each(TabStorageArea.unsent, TabStorageArea.local), key, hidden_how_often.utf8())
+  tab.reload()
+  answer(tab, ["I had the stroke", "Help, please"])
+  expect heading(tab) == "How often do you want help with shopping?"
+  tab.visit("/?screen=request")
+  expect tab.texts(css(".part-help .says")) == ["I want help carrying bags."]
+  expect not tab.screen().lower_ascii().contains("every day")
+}

@@ -1,6 +1,7 @@
 import test_tabs { css, open_tab }
 import ../helpers {
   answer, be_helper, choices, drawn_choices, footings, hand_over, heading, open_filled_form,
+  open_topic,
 }
 
 with test_tabs
@@ -175,4 +176,25 @@ test "the choices swap sides from each statement to the next, whatever is done w
       },
     ])
   }
+}
+
+test "how often stays while any wish for help does, and goes for good with the last" {
+  tab = open_topic("Shopping")
+  answer(tab, ["Yes", "Yes", "No", "With a helper", "With a helper", "On my own", "Some days"])
+  tab.click("Go on")
+  tab.click("Check my request")
+  answer(tab, ["Change it", "Skip", "Skip", "Keep it"])
+  tab.click("See my request")
+  expect tab.texts(css(".part-pace .says")) == ["Help with shopping: some days."]
+
+  tab.click("Check my request")
+  expect heading(tab) == "I want help carrying bags."
+  answer(tab, ["Change it", "Skip"])
+  tab.click("More questions: Shopping")
+  answer(tab, ["Skip", "with help", "Help, please"])
+  expect heading(tab) == "How often do you want help with shopping?"
+  answer(tab, ["Once a week"])
+  tab.visit("/?screen=request")
+  expect tab.texts(css(".part-pace .says")) == ["Help with shopping: once a week."]
+  expect tab.texts(css(".part-pace .remarks")) == ["I have not checked this yet."]
 }

@@ -207,3 +207,32 @@ test "someone who means the same each time has three firm answers after six ques
   ]
   expect tab.texts(css(".remarks")) == List.filled(3, Text("I have not checked this yet."))
 }
+
+test "how often is asked afresh, after the only wish for help is withdrawn and another is made" {
+  tab = open_topic("Shopping")
+  answer(tab, ["Yes", "No", "No", "On my own", "With a helper", "On my own", "Every day"])
+  expect statements(tab).last() == "Help with shopping: every day."
+  tab.click("Ask again about buying food")
+  answer(tab, ["by myself", "Fine alone"])
+  tab.click("Ask again about carrying bags")
+  answer(tab, ["with help", "Help, please"])
+  expect heading(tab) == "How often do you want help with shopping?"
+  expect tab.count(css("main [aria-pressed=true]")) == 0 and tab.is_disabled("Next")
+
+  answer(tab, ["Skip"])
+  tab.click("Go on")
+  tab.click("See my request")
+  for _ in 0..2 {
+    expect statements(tab)
+      == ["I want help carrying bags.", "I want to buy food on my own.", "I want to pay on my own."]
+    tab.reload()
+  }
+}
+
+test "skipping how often for one wish doesn't skip it for the next" {
+  tab = open_topic("Calls")
+  answer(tab, ["Yes", "Skip", "Skip", "With a helper", "Skip"])
+  tab.click("Ask again about calling the doctor")
+  answer(tab, ["with help", "Help, please"])
+  expect heading(tab) == "How often do you want help with calls?"
+}
