@@ -24,6 +24,8 @@ pub fn Answers.inquiry(self, need: Need) -> Inquiry { @inquiries.get(need) else 
 pub fn Answers.standing(self, need: Need) -> Standing { @inquiry(need).standing() }
 
 pub fn Answers.wants_help_with(self, topic: Topic) -> Bool {
+  claim result == any need: Need { need.topic == topic and @standing(need) == :firm(:help) }
+
   topic.needs().any(need => @standing(need) == :firm(:help))
 }
 
@@ -86,6 +88,9 @@ pub fn Answers.prompts(self, topic: Topic) -> List<Prompt> {
   claim every prompt in result {
     if prompt is :about(need, question) { @next_question(need) == question }
   }
+
+  // How often is asked whenever help is firmly wanted, and the request doesn't say how often.
+  claim result.has(:how_often(topic)) == (@wants_help_with(topic) and @pace(topic) is none)
 
   var prompts =
     @asking_order(topic).filter_map(need => Prompt.about(need, try @next_question(need)))

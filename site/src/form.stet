@@ -81,6 +81,13 @@ pub spec fn could_change(step: Step, need: Need) -> Bool {
   }
 }
 
+spec fn could_change_pace(step: Step, topic: Topic) -> Bool {
+  match step {
+    :set_pace(about, _) | :review(:pace(about, _), :change) => about == topic
+    else => false
+  }
+}
+
 // A step that isn't this answerer's to take does nothing.
 pub fn Form.apply(edit self, by: Answerer, step: Step) {
   // A helper can't touch the person's answers, and all that they add is under their own name.
@@ -134,6 +141,20 @@ pub fn Form.apply(edit self, by: Answerer, step: Step) {
   // How often is recorded as it's given, and counts while help is firmly wanted.
   claim if by == :me and step is :set_pace(topic, pace) and @own.wants_help_with(topic) {
     @own.pace(topic) == pace
+  }
+
+  // It appears only by the person giving it, so one that has left the request never comes back.
+  claim every topic: Topic {
+    if @own.pace(topic) is some(pace) {
+      (old @own).pace(topic) == pace or (by == :me and step == :set_pace(topic, pace))
+    }
+  }
+
+  // It stays while any firm wish for help does, unless the person asks to change it.
+  claim every topic: Topic {
+    if (old @own).pace(topic) is some(pace) and @own.wants_help_with(topic) {
+      @own.pace(topic) == pace or (by == :me and could_change_pace(step, topic))
+    }
   }
 
   // Only the person reviews, and each step of theirs reviews no more than the statement it names.
