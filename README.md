@@ -15,8 +15,6 @@ The brief doesn't settle these, and each can do harm. The first two should be de
    which sends the questions, the picks and the statements to the browser's maker. It could stay silent.
 3. **Should a conflict in the second round bring a third?** After a Not sure and then a conflict, the
    need is left as not settled, with no other style tried. A third round is up to two more questions.
-4. **Should How often be asked afresh?** If every wish for help in a topic is withdrawn, and a new one
-   is made, the old answer comes back. It's reviewed again, but isn't asked again.
 5. **Should Rest, handing over or erasing end the sitting in every tab?** Another tab stays with its
    answerer for up to 30 minutes. Ending it would stop a person and a helper using two windows at once.
 6. **Should a helper have to give a name?** Two who give none, or the same one, replace each other's
@@ -106,6 +104,14 @@ side as its question.
 - Only tested: that it's drawn with a question mark, in the summary, the first screen, the review and
   the request, and that it reaches the printout, the copied text and the voice.
 
+**An old How often never comes back.**
+- Proved: in any form, even one that an earlier version saved, a How often enters the request only by
+  the person giving it. It's there only while the topic has a firm wish for help, and stays for as long
+  as any does, unless the person changes it. It's due whenever there's such a wish and no How often.
+- Only tested: that the page then asks it with nothing picked, even if it was skipped for an earlier wish.
+- If an earlier version had already brought one back into the request, it stays, since nothing that's
+  saved tells it from a new one.
+
 **The person reviews each statement.**
 - Proved: a verdict on a statement that's in the request is never ignored. Keep it changes no answer,
   and Change it reopens the need or clears how often. A verdict stands until the person gives another
@@ -146,6 +152,7 @@ The views are in site/src/screens and site/src/symbols.
 - **Two answers can agree by chance.** Tapping at random can make a need firm. The review is a chance
   to catch that, and Show each reply lets a reader judge for themselves.
 - **How often** is a detail. It's asked once, only where help is firmly wanted, and is never called firm.
+  It goes for good with the topic's last firm wish for help, and is asked afresh with the next.
 - **Change it** reopens an answer, and never turns it into its opposite. The person reviews a helper's
   answers too. One that they disagree with stays, with that noted beside it, even if the helper
   takes it back and gives it again. If a statement is reviewed twice, in two tabs or by Check again,

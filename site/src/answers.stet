@@ -121,16 +121,43 @@ pub fn Answers.add_reply(edit self, need: Need, reply: Reply) -> Bool {
     other == need or @inquiry(other) == (old self).inquiry(other)
   }
 
+  claim every topic: Topic { @pace(topic) == (old self).pace(topic) }
+
   var changed = @inquiry(need)
   if not changed.add(@opening(need), reply) { return false }
+
+  // This reply could make help firm, and a saved form may hold a pace from some earlier wish.
+  @drop_unwanted_pace(need.topic)
   @inquiries[need] = changed
   true
 }
 
 pub fn Answers.reopen(edit self, need: Need) {
+  claim @standing(need)
+    == if (old self).standing(need) == :not_asked { :not_asked } else { :open(:reopened) }
+  claim @inquiry(need).rounds == (old self).inquiry(need).rounds
+  claim every other: Need {
+    other == need or @inquiry(other) == (old self).inquiry(other)
+  }
+
+  claim every topic: Topic {
+    @pace(topic) == if @wants_help_with(topic) { (old self).pace(topic) } else { none }
+  }
+
   if edit @inquiries.get(need) is some(found) { found.reopen() }
+  @drop_unwanted_pace(need.topic)
+}
+
+fn Answers.drop_unwanted_pace(edit self, topic: Topic) {
+  claim identical(@inquiries, old @inquiries)
+
+  if not @wants_help_with(topic) { @set_pace(topic, none) }
 }
 
 pub fn Answers.set_pace(edit self, topic: Topic, pace: Pace?) {
+  claim identical(@inquiries, old @inquiries)
+  claim every other: Topic { other == topic or @pace(other) == (old self).pace(other) }
+  claim @pace(topic) == if @wants_help_with(topic) { pace } else { none }
+
   if pace is some(chosen) { @paces[topic] = chosen } else { _ = @paces.swap_remove(topic) }
 }

@@ -115,3 +115,12 @@ test "of two verdicts on one statement, the later stands" {
   form.apply(:me, :review(statement, later))
   expect form.verdict(statement) == later
 }
+
+test "how often isn't kept for later, if another tab has just withdrawn the wish" {
+  var form = Form()
+  say(edit form, :bags, [:help, :help])
+  form.apply(:me, :reopen(:bags))
+  form.apply(:me, :set_pace(:shopping, :daily))
+  say(edit form, :bags, [:help, :help])
+  expect form.statements() == [:own(:bags, :firm(:help))]
+}

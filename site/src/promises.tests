@@ -2,7 +2,7 @@
 // the whole page, from taps to the request, with a plain model that's written from README.md.
 import test_tabs { BrowserTab, css, in_row }
 import ./helpers { answer, be_helper, choices, hand_over, heading, open_topic }
-import ./needs { Topic }
+import ./needs { Pace }
 
 with test_tabs
 
@@ -16,6 +16,7 @@ type Action =
   | say(Which, Meaning)
   | say_twice(Which, Meaning, Meaning)
   | change_it(Which)
+  | say_how_often(Pace)
   | advise(Helper, Which, Wish?)
 
 type Actions = List<Action> where it.size <= 8
@@ -83,7 +84,13 @@ fn tap(tab: BrowserTab, need: Need, meaning: Meaning) {
   answer(tab, [choices(tab).first_where(label => meaning_of(label) == meaning) else "Not sure"])
 }
 
-data Model { needs: Map<Need, ModelNeed> = Map(), advice: Map<(Helper, Need), Wish> = Map() }
+data Model {
+  needs: Map<Need, ModelNeed> = Map(),
+  advice: Map<(Helper, Need), Wish> = Map(),
+  how_often: Text? = none,
+}
+
+fn Model.wants_help(self) -> Bool { @needs.any((_, it) => it.part() == "help") }
 
 // Takes an action on the page and in the model. Each one is a new sitting.
 fn act(tab: BrowserTab, edit model: Model, topic: Topic, action: Action) {
@@ -98,7 +105,9 @@ fn act(tab: BrowserTab, edit model: Model, topic: Topic, action: Action) {
       tab.click("Check my request")
       if skip_to(tab, need) { answer(tab, ["Change it"]) }
       model.needs[need].rounds.clear()
+      if not model.wants_help() { model.how_often = none }
     }
+    :say_how_often(pace) => say_how_often(tab, edit model, topic, pace)
     :advise(helper, which, wish) => {
       need = need_in(topic, which)
       be_helper(tab, if helper == :sam { "Sam" } else { "" })
@@ -126,10 +135,26 @@ fn say_each(tab: BrowserTab, edit model: Model, need: Need, meanings: [Meaning])
   for meaning in meanings {
     tap(tab, need, meaning)
     model.needs.get_or_insert(need, ModelNeed {}).say(meaning)
+    if not model.wants_help() { model.how_often = none }
   }
 
   // Skipping whatever is left must change nothing.
   while tab.is_visible("Skip") { tab.click("Skip") }
+}
+
+fn say_how_often(tab: BrowserTab, edit model: Model, topic: Topic, pace: Pace) {
+  answer(tab, ["I had the stroke"])
+  tab.click(topic.label)
+  while tab.is_visible("Skip") and not heading(tab).starts_with("How often") { tab.click("Skip") }
+  expect heading(tab).starts_with("How often") == (model.wants_help() and model.how_often is none)
+  if not model.wants_help() { return }
+  if model.how_often is not none { tab.click("Ask again about how often") }
+  answer(tab, [pace.label])
+  model.how_often = if pace == :unsure {
+    "I am not sure how often I want help with {topic.name}."
+  } else {
+    "Help with {topic.name}: {pace.label.lower_ascii()}."
+  }
 }
 
 // Each line of the request, after the name of its part, in any order.
@@ -142,7 +167,9 @@ fn Model.lines(self) -> List<(Text, Text)> {
     (Text("helpers"), "{who} thinks I {what}.")
   })
 
-  (own + advice).sorted()
+  var lines = own + advice
+  if @how_often is some(words) { lines.push(("pace", words)) }
+  lines.sorted()
 }
 
 fn expect_request(tab: BrowserTab, model: Model) {
@@ -194,4 +221,14 @@ test "in every kind of question, each tap is recorded as what it says, and Skip 
   }
 
   compare(:outings, actions)
+}
+
+// Nor do they often get as far as a second wish for help.
+test "how often lasts just as long as some wish for help does" {
+  set_time_limit(120s)
+  withdraw = each(Action.change_it(:first), Action.say(:first, :help))
+  wish_again = Action.say_twice(each(Which.first, Which.last), :help, :help)
+  var actions: List<Action> = [:say_twice(:first, :help, :help), :say_how_often(:daily)]
+  actions.extend(if each(true, false) { [withdraw, wish_again] } else { [wish_again, withdraw] })
+  compare(:shopping, actions + [Action.say_how_often(:weekly)])
 }

@@ -28,6 +28,13 @@ view Questions(topic: Topic) {
   var skipped: List<Need?> = []
   live next = saved.form.own.prompts(topic).first_where(prompt => not @skipped.has(prompt.need()))
 
+  // A skip of "How often" goes with the last wish for help, as an answer to it does.
+  task forget_skipped_pace {
+    run while not saved.form.own.wants_help_with(topic)
+
+    @skipped.retain(need => need is not none)
+  }
+
   // A question that's still due only has to be shown again. One that's over has to be reopened.
   fn ask_again(need: Need?) {
     @skipped.retain(other => other != need)

@@ -131,7 +131,7 @@ test "in every style, the choice that's drawn with a helper or a tick is the one
       if round == 0 and question == 0 { answer(tab, ["Skip", "Skip"]) }
     }
 
-    if round == 0 { answer(tab, ["Every day"]) }
+    answer(tab, ["Every day"])
     expect statements(tab)[0] == "I want help taking the bus."
     tab.click("Ask again about taking the bus")
   }
