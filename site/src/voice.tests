@@ -1,10 +1,13 @@
 import test_tabs
 import ./helpers { answer, open_filled_form, open_topic }
 
-type SilentSpeaker {}
+const on_device = Voice { name: "Ann", language: "en-GB", is_on_device: true }
+
+shared type SilentSpeaker { listed: List<Voice> = [on_device] }
 
 SilentSpeaker is Speaker {
-  fn say(self, _text: Str) {}
+  fn voices(self) -> List<Voice> { @listed }
+  fn say(self, _text: Str, _voice: Voice?) {}
   fn hush(self) {}
 }
 
