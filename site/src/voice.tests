@@ -1,7 +1,11 @@
-import test_tabs
+import test_tabs { wait }
 import ./helpers { answer, open_filled_form, open_topic }
 
 const on_device = Voice { name: "Ann", language: "en-GB", is_on_device: true }
+const on_server = Voice { name: "Cloud", language: "en-US", is_on_device: false }
+const french = Voice { name: "Amélie", language: "fr-FR", is_on_device: true }
+
+const no_voice = "This device has no voice to read with."
 
 shared type SilentSpeaker { listed: List<Voice> = [on_device] }
 
@@ -62,4 +66,38 @@ test "read aloud, an open need is still open, and a helper's answer is still the
     "Help with shopping: once a week.",
     "My helper Sam thinks I need help carrying bags.",
   ]
+}
+
+test "with no English voice on the device, nothing is said, and each screen says why" {
+  Speaker.listed = [on_server, french]
+  tab = open_topic("Calls")
+  expect not tab.is_visible(no_voice)
+  tab.click("Read aloud")
+  answer(tab, ["Yes"])
+  tab.click("Say it again")
+  expect heard().is_empty()
+  wait(10m)
+  expect tab.is_visible(no_voice)
+  for link in ["Home", "Check my request"] {
+    tab.click(link)
+    expect tab.is_visible(no_voice)
+  }
+
+  expect heard().is_empty()
+  tab.click("Read aloud")
+  expect not tab.is_visible(no_voice)
+}
+
+test "a voice that the browser lists later is used from then on" {
+  Speaker.listed = []
+  tab = open_topic("Calls")
+  tab.click("Read aloud")
+  expect tab.is_visible(no_voice)
+  Speaker.listed = [on_server, on_device]
+  wait(5s)
+  expect not tab.is_visible(no_voice)
+  answer(tab, ["Yes"])
+  expect heard()
+    == ["Do you want help calling the doctor?", "Yes", "Do you want help calling family?"]
+  expect Speaker.say.calls.all(call => call.args.voice == on_device)
 }
