@@ -7,6 +7,9 @@ limits site
   // The answers stay in the browser.
   nobody may use Http, Dom.load
 
+  // A voice may send its words away, so all speech goes through the one module that picks it.
+  only site/src/voice may use Media
+
   // Steps are taken only in a sitting, and a sitting begins only where someone says who they are.
   only site/src/sitting may use site/src/saved.apply
   only site/src/screens/who may use site/src/sitting.begin_as_me, site/src/sitting.begin_as_helper

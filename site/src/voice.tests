@@ -101,3 +101,42 @@ test "a voice that the browser lists later is used from then on" {
     == ["Do you want help calling the doctor?", "Yes", "Do you want help calling family?"]
   expect Speaker.say.calls.all(call => call.args.voice == on_device)
 }
+
+table Language  | tag: Str  | is_english: Bool {
+  bare          | "en"      | true
+  british       | "en-GB"   | true
+  android       | "en_US"   | true
+  capitals      | "EN-us"   | true
+  three_letters | "eng-USA" | true
+  french        | "fr-FR"   | false
+  enga          | "enq"     | false
+  blank         | ""        | false
+}
+
+// Each voice's language, and whether it's on the device.
+type Listing = List<(Language, Bool)> where it.size <= 4
+type Listings = List<Listing> where it.size <= 4
+
+test "however the list changes, only an English voice on the device speaks, or else the page says why" (
+  listings: Listings,
+) {
+  set_time_limit(120s)
+  tab = open_topic("Calls")
+  tab.click("Read aloud")
+  for listing in listings {
+    // The names are alike, so that a name alone can't stand for a voice.
+    voices = listing.map(it => Voice { name: "Ann", language: it.0.tag, is_on_device: it.1 })
+    suitable = listing.filter(it => it.0.is_english and it.1)
+    Speaker.listed = voices
+    wait(5s)
+    earlier = heard().size
+    tab.click("Not sure")
+    expect tab.is_visible(no_voice) == suitable.is_empty()
+    expect heard().size - earlier == if suitable.is_empty() { 0 } else { 1 }
+    for call in Speaker.say.calls[earlier..] {
+      expect suitable.any(
+        it => call.args.voice == Voice { name: "Ann", language: it.0.tag, is_on_device: true }
+      )
+    }
+  }
+}
