@@ -11,8 +11,6 @@ by people with aphasia or their therapists. It isn't a clinical assessment.
 
 The brief doesn't settle these, and each can do harm. The first two should be decided before a release.
 
-2. **May Read aloud use a server's voice?** It does if the browser lists no English voice of its own,
-   which sends the questions, the picks and the statements to the browser's maker. It could stay silent.
 3. **Should a conflict in the second round bring a third?** After a Not sure and then a conflict, the
    need is left as not settled, with no other style tried. A third round is up to two more questions.
 5. **Should Rest, handing over or erasing end the sitting in every tab?** Another tab stays with its
@@ -127,11 +125,20 @@ side as its question.
   That's tried for the person, for helpers with and without a name, and with a clock that jumps as a
   sleeping device's does. Every page test also checks that the timer is running while anyone is answering.
 
+**No word goes to a voice that isn't on the device.**
+- Proved: every screen gives words only to a voice that's listed as on the device.
+- Checked by the compiler: only voice.stet reaches the browser's speech.
+- Only tested: that the voice is English, and that one which is listed later is used from then on,
+  beginning with the screen that's showing. With none, "This device has no voice to read with." stays
+  under the top buttons while Read aloud is on, and covers and moves nothing, at four window sizes.
+- The few lines that copy the browser's list and hand it the words were tried by hand, in Chromium with
+  made-up voices and with no speech at all. The page has to take the browser's word for where a voice is.
+
 **Where the proofs stop.** They begin at the steps that a screen hands over, and end at the request's
-statements and words. No proof says what's drawn. Those about the sitting rest on Stet's experimental
-model of a page. None covers saving and loading, or a saved form that's been edited by hand, and if two
-tabs save within about a tenth of a second, the browser may lose one step. That answers outlast a
-killed browser was tried by hand, and a test checks only where they're kept.
+statements and words. No proof says what's drawn. Those about the sitting and the voice rest on Stet's
+experimental model of a page. None covers saving and loading, or a saved form that's been edited by hand,
+and if two tabs save within about a tenth of a second, the browser may lose one step. That answers
+outlast a killed browser was tried by hand, and a test checks only where they're kept.
 
 The order of the questions in other cases, saving, erasing, and the request's other words and notes are only tested.
 One test compares the whole page, from taps to the copied request, with a plain model. The compiler

@@ -98,7 +98,7 @@ button svg:not(.symbol), .button svg:not(.symbol) { width: 1.3em; height: 1.3em;
 }
 
 @media (max-height: 32rem) {
-  .frame { padding-bottom: 0.4rem; }
+  .frame { padding-bottom: 0.35rem; }
 }
 
 @media print {

@@ -22,7 +22,7 @@ claim never uses Form.apply except [saved.apply]
 claim never uses Storage.set except [saved.apply, saved.set_name, saved.erase, voice.toggle]
 
 // No word goes to a voice that isn't on the device.
-claim before Speaker.say(_, reader) { reader is some(it) and it.is_on_device }
+claim before Speaker.say(_, reader) { reader.is_on_device }
 
 with Speaker = BrowserSpeaker {}, WallClock = BrowserClock {}
 

@@ -1,4 +1,4 @@
-.bar { display: flex; align-items: center; gap: 0.5rem; padding-block: 0.75rem; }
+.bar { position: relative; display: flex; align-items: center; gap: 0.5rem; padding-block: 0.45rem 1.25rem; }
 .bar > * { flex: none; }
 .home { margin-inline-end: auto; }
 
@@ -7,6 +7,9 @@
 .who span { overflow: hidden; text-overflow: ellipsis; white-space: nowrap; }
 
 .tool[aria-pressed="true"] { border-color: var(--me); background: var(--me); color: white; }
+
+/* This sits in the bar's padding, so it's in sight, covers nothing and moves nothing. */
+.no-voice { position: absolute; inset: auto 0 0; color: #a32a18; font-size: min(1rem, 4.6vw); font-weight: 700; line-height: 1.2rem; text-align: end; white-space: nowrap; }
 
 .trouble { position: sticky; bottom: 0.5rem; margin-top: 1rem; padding: 0.6rem 1rem; border: 2px solid #a32a18; border-radius: 0.9rem; background: #fde8e4; font-size: 1.05rem; }
 
@@ -20,6 +23,6 @@ main:has(:global(.moves)) ~ .trouble { position: static; }
   .bar span { max-width: 100%; font-size: 0.85rem; line-height: 1.2; }
 }
 
-@media (max-height: 32rem) { .bar { padding-block: 0.3rem; } }
+@media (max-height: 32rem) { .bar { padding-top: 0.15rem; } }
 
 @media print { .bar, .trouble { display: none; } }

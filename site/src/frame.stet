@@ -22,6 +22,9 @@ pub view Frame(children: view()) {
           <Icon name={icons.coffee}/><span>"Rest"</span>
         </a>
       }
+      if voice.is_missing {
+        <p class="no-voice" role="status">"This device has no voice to read with."</p>
+      }
     </header>
     <main>children()</main>
     // These are below the screen, so that the choices don't move when one appears.

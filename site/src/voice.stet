@@ -8,11 +8,19 @@ const speaking_rate = 0.8
 // A voice as the browser lists it. One that isn't on the device sends its words to a server.
 pub data Voice { name: Text, language: Text, is_on_device: Bool }
 
+// Browsers write the language as "en", "en-GB", "en_US" or "eng-USA".
+fn Voice.is_english(self) -> Bool {
+  @language.lower_ascii().replace("_", "-").cut('-').0 is "en" | "eng"
+}
+
 pub port Speaker {
   voices() -> List<Voice>
 
-  // Cuts off whatever was being said. With no voice, the browser picks one.
-  say(text: Str, voice: Voice?)
+  // Waits for the list to change. Not every browser says when it has, so this doesn't wait long.
+  next_change() within 2s -> changed
+
+  // Cuts off whatever was being said.
+  say(text: Str, voice: Voice)
   hush()
 }
 
@@ -29,12 +37,23 @@ fn described(voice: SpeechSynthesisVoice) -> Voice {
 pub BrowserSpeaker is Speaker {
   fn voices(self) -> List<Voice> { browser_voices().map(it => described(it)) }
 
-  fn say(self, text: Str, voice: Voice?) {
-    if not window.supports("speechSynthesis") { return }
+  fn next_change(self) -> Speaker.next_change {
+    if window.supports("speechSynthesis") {
+      _ = await window.speech_synthesis.next_voiceschanged()
+    } else {
+      await sleep(forever)
+    }
+
+    :changed
+  }
+
+  fn say(self, text: Str, voice: Voice) {
+    // Given no voice, the browser would pick one, which could be a server's.
+    listed = browser_voices().first_where(it => described(it) == voice) else return
     utterance = SpeechSynthesisUtterance(text)
     utterance.lang = "en"
     utterance.rate = speaking_rate
-    utterance.voice = browser_voices().first_where(it => described(it) == voice)
+    utterance.voice = listed
     window.speech_synthesis.cancel()
     window.speech_synthesis.speak(utterance)
   }
@@ -48,21 +67,37 @@ live setting = storage.slot("reads-aloud", false)
 
 pub live is_on = @setting.value
 
+fn usable_voice() -> Voice? {
+  Speaker.voices().first_where(it => it.is_on_device and it.is_english())
+}
+
+// Whether reading aloud is on, and has no voice that it may use.
+pub live is_missing = @is_on and not @has_voice
+var has_voice = true
+
+// A browser often lists its voices only a moment after it's first asked.
+task watch_voices {
+  run while @is_on
+
+  loop {
+    @has_voice = usable_voice() is not none
+    _ = await Speaker.next_change()
+  }
+}
+
 pub fn toggle() {
   @setting.set(not @is_on)
   if not @is_on { Speaker.hush() }
 }
 
 pub fn say(text: Str) {
-  if not @is_on { return }
-  voice = Speaker.voices().first_where(it => it.is_on_device and it.language.starts_with("en"))
-  Speaker.say(text, voice)
+  if @is_on and usable_voice() is some(voice) { Speaker.say(text, voice) }
 }
 
-// Says `text` when it appears or changes, and when reading aloud is turned on.
+// Says `text` when it appears or changes, and when reading aloud is turned on or gets a voice.
 pub view Spoken(text: Str) {
   task speak {
-    restart on text, @is_on
+    restart on text, @is_on, @has_voice
 
     say(text)
   }

@@ -1,4 +1,4 @@
-import test_tabs { wait }
+import test_tabs { css, open_tab, wait }
 import ./helpers { answer, open_filled_form, open_topic }
 
 const on_device = Voice { name: "Ann", language: "en-GB", is_on_device: true }
@@ -11,7 +11,8 @@ shared type SilentSpeaker { listed: List<Voice> = [on_device] }
 
 SilentSpeaker is Speaker {
   fn voices(self) -> List<Voice> { @listed }
-  fn say(self, _text: Str, _voice: Voice?) {}
+  fn next_change(self) -> Speaker.next_change { :timed_out }
+  fn say(self, _text: Str, _voice: Voice) {}
   fn hush(self) {}
 }
 
@@ -139,4 +140,51 @@ test "however the list changes, only an English voice on the device speaks, or e
       )
     }
   }
+}
+
+test "the line about having no voice is in sight, covers nothing, and moves no choice" {
+  set_time_limit(120s)
+  (width, height) = each((1280, 720), (360, 640), (320, 454), (800, 380))
+  Speaker.listed = []
+  tab = open_topic("Calls")
+  tab.resize(width, height)
+  places = tab.bounding_boxes(css(".choice"))
+  tab.click("Read aloud")
+  expect tab.bounding_boxes(css(".choice")) == places
+
+  // A question, its recheck, the first screen, the review, and who is answering.
+  steps: List<List<Text>> = [
+    [],
+    ["Yes", "Next", "Skip", "Skip"],
+    ["Home"],
+    ["Check my request"],
+    [css(".who")],
+  ]
+  for labels in steps {
+    for label in labels { tab.click(label) }
+    line = tab.bounding_box(css(".no-voice"))
+    expect line.y >= 0.0 and line.y + line.height <= F64(height)
+    expect not tab.overflows_horizontally(css(".no-voice"))
+    expect not tab.bounding_boxes(css("button, a, main")).any(box => box.overlaps(line))
+  }
+}
+
+test "a voice that arrives between a question and its recheck moves no choice" {
+  Speaker.listed = []
+  tab = open_topic("Calls")
+  tab.resize(360, 640)
+  tab.click("Read aloud")
+  places = tab.bounding_boxes(css(".choice"))
+  answer(tab, ["Yes", "Skip", "Skip"])
+  expect tab.is_visible(no_voice)
+  Speaker.listed = [on_device]
+  wait(5s)
+  expect not tab.is_visible(no_voice) and tab.bounding_boxes(css(".choice")) == places
+}
+
+test "helpers are told that nothing is sent" {
+  tab = open_tab("/")
+  tab.click("For family and helpers")
+  expect tab.texts(css("details li")).last()
+    == "Nothing is sent. The answers stay in this browser. Print or copy the request, and give it to whoever arranges support."
 }

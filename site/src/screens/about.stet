@@ -18,8 +18,8 @@ pub view About() {
         " You may read a question out. To say what you think, answer as a helper, and it's shown under your name."
       </li>
       <li>
-        <b>"The answers stay in this browser."</b>
-        " Print or copy the request, and give it to whoever arranges support. With Read aloud on, some browsers send the spoken words to their maker."
+        <b>"Nothing is sent."</b>
+        " The answers stay in this browser. Print or copy the request, and give it to whoever arranges support."
       </li>
     </ul>
     <p>"This form isn't a clinical assessment, and two answers can agree by chance."</p>
