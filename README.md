@@ -7,19 +7,6 @@ answers apart from uncertain ones. It's a page with no server, and the answers s
 It's written in Stet, whose pages are experimental. It has been tried only in Chromium, and not yet
 by people with aphasia or their therapists. It isn't a clinical assessment.
 
-## Open questions for the owner
-
-The brief doesn't settle these, and each can do harm. The first two should be decided before a release.
-
-3. **Should a conflict in the second round bring a third?** After a Not sure and then a conflict, the
-   need is left as not settled, with no other style tried. A third round is up to two more questions.
-5. **Should Rest, handing over or erasing end the sitting in every tab?** Another tab stays with its
-   answerer for up to 30 minutes. Ending it would stop a person and a helper using two windows at once.
-6. **Should a helper have to give a name?** Two who give none, or the same one, replace each other's
-   answers.
-7. **Should erasing, or changing the request's name, be for the person alone?** Anyone can do either,
-   and with no passwords, anyone can also say that they're the person.
-
 ## Using it
 
 1. Pick any topic, and say who is answering.
@@ -51,8 +38,8 @@ not settled, until the person asks to answer again. Once a yes or a no has been 
 needs, new needs begin in the guided style.
 
 A topic's middle need takes every second turn, and the other two share the rest. So answers that
-agree go A B C B A C, and someone who taps left and right by turns meets each recheck on the same
-side as its question.
+agree go A B C B A C, and someone who taps left and right by turns taps the same side for each question
+and its recheck, which is a conflict.
 
 ## The rules, and what's proved
 
@@ -140,22 +127,26 @@ experimental model of a page. None covers saving and loading, or a saved form th
 and if two tabs save within about a tenth of a second, the browser may lose one step. That answers
 outlast a killed browser was tried by hand, and a test checks only where they're kept.
 
-The order of the questions in other cases, saving, erasing, and the request's other words and notes are only tested.
-One test compares the whole page, from taps to the copied request, with a plain model. The compiler
-refuses code that makes a web request, or loads a picture or the like by its address. The tests check
-what's given to the voice, but nobody has listened to it. They also check that each topic and each need
-has its own drawing on every screen.
+The order of the questions in other cases, saving, erasing, and the request's other words and notes are
+only tested. One test compares the whole page, from taps to the copied request, with a plain model. The
+compiler refuses code that makes a web request, or loads a picture or the like by its address. The tests
+check what's given to the voice, but nobody has listened to it. They also check that each topic and each
+need has its own drawing on every screen.
 
 The rules are in site/src, in questions, rounds, inquiry, answers, form, request and sitting, and
-promises.stet states them for a whole form, with one long proof in rhythm.stet.
-package.stet and app.stet limit which code may write the form.
-The views are in site/src/screens and site/src/symbols.
+promises.stet states them for a whole form, with one long proof in rhythm.stet. package.stet and
+app.stet limit which code may write the form or speak. The views are in site/src/screens and
+site/src/symbols.
 
 ## Where the brief was silent
+
+The owner has accepted all of these.
 
 - **Can someone decline help after a conflict?** Yes, but only by two new answers that agree. Two out
   of three aren't enough, even with a Not sure between them, and the request says that earlier answers
   were different.
+- **There's no third round,** even if the first conflict comes in the second. Questions are tiring, and
+  Ask again offers another style.
 - **Two answers can agree by chance.** Tapping at random can make a need firm. The review is a chance
   to catch that, and Show each reply lets a reader judge for themselves.
 - **How often** is a detail. It's asked once, only where help is firmly wanted, and is never called firm.
@@ -166,7 +157,12 @@ The views are in site/src/screens and site/src/symbols.
   the later verdict stands.
 - **A sitting ends** at Rest, at a reload, at a tap on the badge that says who is answering, or after 30
   minutes with no answer, which includes time that the device spent asleep. The next one begins by
-  asking who is answering. Helpers who give the same name, or none, count as one helper.
+  asking who is answering. Each tab has its own sitting.
+- **A helper needn't give a name.** Those who give the same name, or none, count as one helper, and
+  see what's recorded under it before they change it.
+- **Anyone can erase the form or change its name.** A password would lock out the person that it's for.
+- **Read aloud stays silent** if the device has no English voice of its own, since answers are private
+  matters of health.
 - A browser keeps one person's form, where it outlasts a crash or a flat battery. A form that an earlier
   version saved is moved there at its next save, and that version can't see it afterward. Erasing is
   under For family and helpers, and is asked twice.
