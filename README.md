@@ -9,7 +9,7 @@ by people with aphasia or their therapists. It isn't a clinical assessment.
 
 ## Using it
 
-1. Pick any topic, and say who is answering.
+1. Pick any topic, and say who is answering. Four practice questions come first.
 2. Tap a choice, and then Next. Not sure and Skip are always there, and Read aloud speaks the
    questions. Stop whenever you like, since each answer is saved.
 3. Check my request shows one statement at a time, to keep or to change.
@@ -40,6 +40,33 @@ needs, new needs begin in the guided style.
 A topic's middle need takes every second turn, and the other two share the rest. So answers that
 agree go A B C B A C, and someone who taps left and right by turns taps the same side for each question
 and its recheck, which is a conflict.
+
+### The practice
+
+Before any question about a need, the person finishes a current practice. It never shows right or wrong.
+
+| Question | Choices | Expected |
+|-|-|-|
+| Is this a bus? (a bus) | Yes, No, side by side | Yes |
+| Is this food? (a phone) | Yes, No, side by side | No |
+| Which can you eat? | Money, Food, stacked | Food |
+| Which can you ride? | Bus, Phone, stacked | Bus |
+
+Anything else is a miss, including Not sure and Skip. Each reply is saved at once. A practice is current
+for 12 hours from its first reply, in every sitting and tab, and can't be retaken sooner. Helpers can't
+answer it, and summaries, the review and How often don't need one.
+
+### After a miss
+
+A reply about a need is *shaky* if the latest finished practice has a miss when it's given, and it stays
+so. Replies that earlier versions saved aren't shaky.
+
+- While that practice has a miss on a yes or a no, new needs begin in the guided style.
+- Asking for help takes the same answers, shaky or not.
+- A round that says "on my own" twice isn't enough if either reply is shaky. If it's the first since a
+  fresh start, a second follows, and four replies that agree are firm. Otherwise the need is not settled.
+- A firm answer's first remark says so if either of its last two replies is shaky, and the request's
+  notes end with the last three finished practices.
 
 ## The rules, and what's proved
 
@@ -167,6 +194,16 @@ The owner has accepted all of these.
   version saved is moved there at its next save, and that version can't see it afterward. Erasing is
   under For family and helpers, and is asked twice.
 - The page is in English, and is always dark on light.
+
+The owner hasn't yet seen these, about the practice.
+
+- **An unfinished practice starts again** once its 12 hours are up, and then counts for nothing.
+- **If the 12 hours end while a question about a need is showing,** a practice takes its place, and the
+  question comes back afterward.
+- **If the device's date is set back,** a practice stays current unless its first reply is then 12 hours
+  or more ahead. So a small correction brings no retake, and a wrong year doesn't make one last.
+- **One shaky "on my own" reads "It needs a second answer.",** as any single reply does. The third and
+  fourth questions come under "Once more, to be sure.", since nothing has gone wrong.
 
 It uses Stet's look, icons and dialog. It leaves out toasts, because a notice that fades may be gone
 before it's been read, and extra/undo, because taking back the reply that conflicted would let a
