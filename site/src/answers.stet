@@ -2,6 +2,7 @@
 import json { Json }
 import ./inquiry { Inquiry, Opening, Standing }
 import ./needs { Need, Pace, Topic }
+import ./practice { Drill, Practices }
 import ./questions { Question, Reply, Side }
 import ./rounds { Style }
 
@@ -14,7 +15,12 @@ pub fn Prompt.need(self) -> Need? {
   if self is :about(need, _) { need } else { none }
 }
 
-pub type Answers { inquiries: Map<Need, Inquiry>, paces: Map<Topic, Pace> }
+pub type Answers {
+  inquiries: Map<Need, Inquiry>,
+  paces: Map<Topic, Pace>,
+  pub readonly practices: Practices = Practices(),
+}
+
 pub Answers is Json
 
 pub fn Answers.new() -> Answers { Answers { inquiries: Map(), paces: Map() } }
@@ -113,8 +119,19 @@ pub fn Answers.percent_done(self, topic: Topic) -> Int {
   halves * 50 / topic.needs().size
 }
 
+// A question about a need is due only once a current practice has been finished.
+pub spec fn Answers.awaits(self, need: Need, reply: Reply) -> Bool {
+  @practices.due(reply.at) is none and @next_question(need) == reply.question
+}
+
+pub fn Answers.add_practice_reply(edit self, drill: Drill, tapped: Side?, at: Moment) {
+  claim identical(@inquiries, old @inquiries) and identical(@paces, old @paces)
+
+  @practices.add(drill, tapped, at)
+}
+
 pub fn Answers.add_reply(edit self, need: Need, reply: Reply) -> Bool {
-  claim result == ((old self).next_question(need) == reply.question)
+  claim result == (old self).awaits(need, reply)
   claim @inquiry(need).replies()
     == (old self).inquiry(need).replies() + if result { [reply] } else { [] }
   claim every other: Need {
@@ -123,6 +140,7 @@ pub fn Answers.add_reply(edit self, need: Need, reply: Reply) -> Bool {
 
   claim every topic: Topic { @pace(topic) == (old self).pace(topic) }
 
+  if @practices.due(reply.at) is not none { return false }
   var changed = @inquiry(need)
   if not changed.add(@opening(need), reply) { return false }
 

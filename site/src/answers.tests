@@ -1,3 +1,4 @@
+import ./helpers { practiced_form }
 import ./questions { Way, Wish, opposite }
 
 // Answers a topic's questions about needs until there are none left, and returns what was asked.
@@ -21,7 +22,7 @@ fn always_yes(question: Question) -> Side? {
 }
 
 test "other questions come between an answer and its recheck" {
-  var answers = Answers()
+  var answers = practiced_form().own
   expect answer_all(edit answers, :calls, question => question.help_side) == [
     (:doctor, :yes_or_no), (:family, :yes_or_no), (:ringing, :yes_or_no),
     (:family, :pictures), (:doctor, :pictures), (:ringing, :pictures),
@@ -31,7 +32,7 @@ test "other questions come between an answer and its recheck" {
 }
 
 test "someone who says yes while meaning no gets what they meant, and is spared more yes and no" {
-  var answers = Answers()
+  var answers = practiced_form().own
   expect answer_all(edit answers, :shopping, always_yes).size == 12
   expect answers.yes_no_slips() == 3
   asked = answer_all(edit answers, :outings, always_yes)
@@ -43,7 +44,7 @@ test "someone who says yes while meaning no gets what they meant, and is spared 
 
 test "the style of new needs changes at the second slip, and not the first" {
   slips = each(1, 2)
-  var answers = Answers()
+  var answers = practiced_form().own
   for need in [Need.food, :bags][..slips] {
     for _ in 0..2 {
       question =
@@ -56,7 +57,7 @@ test "the style of new needs changes at the second slip, and not the first" {
 }
 
 test "how often is asked only where help is firmly wanted, and lapses if that changes" {
-  var answers = Answers()
+  var answers = practiced_form().own
   _ = answer_all(edit answers, :calls, question => opposite(question.help_side))
   expect answers.prompts(:calls).is_empty()
 
@@ -74,7 +75,7 @@ type Tap = first | second | not_sure
 
 // Answers that the other topics hold, which can change the style that a new topic is asked in.
 fn answers_elsewhere(topic: Topic, taps: [(Need, Tap)]) -> Answers {
-  var answers = Answers()
+  var answers = practiced_form().own
   for (need, tap) in taps {
     if need.topic == topic { continue }
     if answers.next_question(need) is none { answers.reopen(need) }
@@ -126,7 +127,7 @@ test "two needs that are asked again take turns too, whatever the third one hold
   taps: List<Tap>,
 ) {
   third = topic.needs()[each(0..3)]
-  var answers = Answers()
+  var answers = practiced_form().own
   _ = answer_all(edit answers, topic, question => question.help_side)
   for need in topic.needs() { answers.reopen(need) }
   for tap in taps + [Tap.not_sure, :not_sure] {

@@ -3,7 +3,8 @@
 import json { Json }
 import ./answers { Answers }
 import ./needs { Need, Pace, Topic }
-import ./questions { Reply, Wish }
+import ./practice { Drill }
+import ./questions { Reply, Side, Wish }
 import ./statements { Advice, Statement, own_statements }
 
 pub type Answerer = me | helper(name: Text)
@@ -11,6 +12,7 @@ pub type Answerer = me | helper(name: Text)
 pub type Verdict is Json = keep | change
 
 pub type Step =
+  | practice(Drill, tapped: Side?, at: Moment)
   | reply(Need, Reply)
   | reopen(Need)
   | set_pace(Topic, Pace?)
@@ -119,7 +121,7 @@ pub fn Form.apply(edit self, by: Answerer, step: Step) {
     if by == :me
         and step is :reply(about, reply)
         and about == need
-        and (old @own).next_question(need) == reply.question {
+        and (old @own).awaits(need, reply) {
       @own.inquiry(need).replies() == earlier + [reply]
     } else {
       @own.inquiry(need).replies() == earlier
@@ -206,6 +208,7 @@ pub fn Form.apply(edit self, by: Answerer, step: Step) {
   }
 
   match (by, step) {
+    (:me, :practice(drill, tapped, at)) => @own.add_practice_reply(drill, tapped, at)
     (:me, :reply(need, reply)) => _ = @own.add_reply(need, reply)
     (:me, :reopen(need)) => @own.reopen(need)
     (:me, :set_pace(topic, pace)) => @own.set_pace(topic, pace)

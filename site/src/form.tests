@@ -1,4 +1,5 @@
 import json
+import ./helpers { practiced_form }
 import ./questions { opposite }
 
 const sam = Answerer.helper("Sam")
@@ -20,7 +21,7 @@ fn say(edit form: Form, need: Need, wishes: [Wish]) {
 }
 
 test "a helper who agrees with one answer doesn't make it firm" {
-  var form = Form()
+  var form = practiced_form()
   say(edit form, :bags, [:help])
   form.apply(sam, :advise(:bags, :help))
   form.apply(sam, saying(form, :bags, :help))
@@ -31,7 +32,7 @@ test "a helper who agrees with one answer doesn't make it firm" {
 }
 
 test "a helper changes or takes back only their own advice" {
-  var form = Form()
+  var form = practiced_form()
   form.apply(sam, :advise(:bus, :help))
   form.apply(:helper("Jo"), :advise(:bus, :help))
   form.apply(sam, :advise(:bus, :alone))
@@ -42,7 +43,7 @@ test "a helper changes or takes back only their own advice" {
 }
 
 test "statements go topic by topic, whatever order they were answered in" {
-  var form = Form()
+  var form = practiced_form()
   say(edit form, :walk, [:help, :alone])
   say(edit form, :paying, [:help, :help])
   form.apply(:me, :set_pace(:shopping, :weekly))
@@ -55,7 +56,7 @@ test "statements go topic by topic, whatever order they were answered in" {
 }
 
 test "keeping an open answer doesn't make it firm" {
-  var form = Form()
+  var form = practiced_form()
   say(edit form, :bags, [:help])
   form.apply(:me, :review(:own(:bags, :open(:asked_once)), :keep))
   expect form.unreviewed().is_empty()
@@ -63,7 +64,7 @@ test "keeping an open answer doesn't make it firm" {
 }
 
 test "changing a firm wish for help reopens it, and doesn't turn it into a refusal" {
-  var form = Form()
+  var form = practiced_form()
   say(edit form, :bags, [:help, :help])
   form.apply(:me, :review(:own(:bags, :firm(:help)), :change))
   expect form.statements() == [:own(:bags, :open(:reopened))]
@@ -71,7 +72,7 @@ test "changing a firm wish for help reopens it, and doesn't turn it into a refus
 }
 
 test "a statement has to be reviewed again after it's been reopened, even if it ends the same" {
-  var form = Form()
+  var form = practiced_form()
   say(edit form, :bags, [:help, :help])
   form.apply(:me, :review(:own(:bags, :firm(:help)), :keep))
   form.apply(:me, :reopen(:bags))
@@ -80,14 +81,14 @@ test "a statement has to be reviewed again after it's been reopened, even if it 
 }
 
 test "a review of a statement that has since changed does nothing" {
-  var form = Form()
+  var form = practiced_form()
   say(edit form, :bags, [:help, :help])
   form.apply(:me, :review(:own(:bags, :open(:asked_once)), each(Verdict.keep, Verdict.change)))
   expect form.unreviewed() == [:own(:bags, :firm(:help))]
 }
 
 test "a helper can't review, and their advice doesn't undo a review" {
-  var form = Form()
+  var form = practiced_form()
   say(edit form, :bags, [:help, :help])
   statement = Statement.own(:bags, :firm(:help))
   form.apply(sam, :review(statement, :keep))
@@ -98,7 +99,7 @@ test "a helper can't review, and their advice doesn't undo a review" {
 }
 
 test "advice that the person disagrees with stays, beside their verdict" {
-  var form = Form()
+  var form = practiced_form()
   form.apply(sam, :advise(:bus, :help))
   statement = form.statements()[0]
   form.apply(:me, :review(statement, :change))
@@ -107,7 +108,7 @@ test "advice that the person disagrees with stays, beside their verdict" {
 }
 
 test "of two verdicts on one statement, the later stands" {
-  var form = Form()
+  var form = practiced_form()
   form.apply(sam, :advise(:bus, :help))
   statement = form.statements()[0]
   (earlier, later) = each((Verdict.keep, Verdict.change), (Verdict.change, Verdict.keep))
@@ -117,10 +118,28 @@ test "of two verdicts on one statement, the later stands" {
 }
 
 test "how often isn't kept for later, if another tab has just withdrawn the wish" {
-  var form = Form()
+  var form = practiced_form()
   say(edit form, :bags, [:help, :help])
   form.apply(:me, :reopen(:bags))
   form.apply(:me, :set_pace(:shopping, :daily))
   say(edit form, :bags, [:help, :help])
   expect form.statements() == [:own(:bags, :firm(:help))]
+}
+
+test "a reply about a need is taken only after the person has finished a current practice" {
+  var form = Form()
+  for drill in Drill.all {
+    form.apply(sam, :practice(drill, drill.expected, Clock.now()))
+  }
+
+  for drill in Drill.all {
+    say(edit form, :bags, [:help])
+    expect form.statements().is_empty()
+    form.apply(:me, :practice(drill, drill.expected, Clock.now()))
+  }
+
+  say(edit form, :bags, [:help])
+  question = form.own.next_question(:bags) else panic("a recheck is due")
+  form.apply(:me, :reply(:bags, Reply { question, tapped: none, at: Clock.now() + 12h }))
+  expect form.statements() == [:own(:bags, :open(:asked_once))]
 }

@@ -1,10 +1,26 @@
-// Steps that the page tests share.
+// Steps that the tests share.
 import test_tabs { BrowserTab, css, open_tab, wait }
+import ./form { Form }
+import ./practice { Drill }
 
-pub fn open_topic(label: Str) -> BrowserTab {
+// A new form, with a practice that has just been finished with no miss.
+pub fn practiced_form() -> Form {
+  var form = Form()
+  for drill in Drill.all {
+    form.apply(:me, :practice(drill, drill.expected, Clock.now()))
+  }
+
+  form
+}
+
+pub const no_miss: List<Text> = ["Yes", "No", "Food", "Bus"]
+
+// Opens a topic as the person, and gives these replies to the practice.
+pub fn open_topic(label: Str, practice: [Str] = no_miss) -> BrowserTab {
   tab = open_tab("/")
   tab.click(label)
   answer(tab, ["I had the stroke"])
+  answer(tab, practice)
   tab
 }
 
@@ -18,6 +34,8 @@ pub fn be_helper(tab: BrowserTab, name: Str) {
 pub fn hand_over(tab: BrowserTab) { tab.click(css(".who")) }
 
 pub fn heading(tab: BrowserTab) -> Text { tab.texts(css("h1")).join("|") }
+
+pub fn cue_line(tab: BrowserTab) -> Text { tab.texts(css(".progress p")).join("|") }
 
 pub fn choices(tab: BrowserTab) -> List<Text> { tab.texts(css(".choice")) }
 
@@ -42,6 +60,7 @@ pub fn open_filled_form() -> BrowserTab {
   hand_over(tab)
   answer(tab, ["I had the stroke"])
   tab.click("Shopping")
+  answer(tab, no_miss)
   answer(tab, ["Yes", "No", "Yes", "On my own", "With a helper", "On my own"])
   answer(tab, ["with help", "Fine alone", "Once a week"])
   tab.click("Go on")

@@ -1,4 +1,5 @@
 import ./form { Answerer }
+import ./helpers { practiced_form }
 import ./needs { Topic }
 import ./questions { Question, Side, opposite }
 
@@ -13,7 +14,7 @@ fn answer_topic(edit form: Form, topic: Topic, choose: fn(Need, Question) -> Sid
 }
 
 test "the text has each statement in its part, with its footing" {
-  var form = Form()
+  var form = practiced_form()
   answer_topic(edit form, :calls, (need, question) => {
     if need == :ringing { return none }
     says_help = need == :doctor or question.way == :yes_or_no
@@ -55,7 +56,7 @@ test "the text has each statement in its part, with its footing" {
 
 test "tapping one spot throughout leaves all nine needs open, and the reader is told" {
   (across, down) = (each(Side.first, Side.second), each(Side.first, Side.second))
-  var form = Form()
+  var form = practiced_form()
   for topic in Topic.all {
     answer_topic(edit form, topic, (_, question) => if question.layout == :across {
       across
@@ -69,7 +70,7 @@ test "tapping one spot throughout leaves all nine needs open, and the reader is 
 }
 
 test "being unsure throughout isn't called a habit of tapping" {
-  var form = Form()
+  var form = practiced_form()
   for topic in Topic.all { answer_topic(edit form, topic, (_, _) => none) }
   expect notes(form).is_empty()
 }

@@ -1,5 +1,5 @@
 import test_tabs { BrowserTab, TabStorageArea, css, open_tab, role }
-import ./helpers { answer, heading, open_filled_form, open_topic, press_again }
+import ./helpers { answer, heading, no_miss, open_filled_form, open_topic, press_again }
 
 with test_tabs
 
@@ -62,7 +62,8 @@ test "a damaged form from an earlier version is reported until there's a new one
   tab.store(:local, key, "not a form")
   tab.reload()
   expect tab.has_text(role(:alert), "could not be read")
-  answer(tab, ["I had the stroke", "Yes"])
+  answer(tab, ["I had the stroke"])
+  answer(tab, no_miss + ["Yes"])
   expect tab.count(role(:alert)) == 0
   expect tab.stored(:local, key) == "not a form"
 }
@@ -159,7 +160,8 @@ test "erasing leaves no name or answer anywhere, whatever state the storage is i
     tab.store(area, key, "Sam's damaged form")
     tab.reload()
     tab.click("Calls")
-    answer(tab, ["I had the stroke", "Yes"])
+    answer(tab, ["I had the stroke"])
+    answer(tab, no_miss + ["Yes"])
     tab.click("Home")
   }
 
@@ -180,7 +182,8 @@ test "a how often that an earlier version kept out of sight never comes back" {
   tab = open_tab("/?screen=shopping")
   tab.store(each(TabStorageArea.unsent, TabStorageArea.local), key, hidden_how_often.utf8())
   tab.reload()
-  answer(tab, ["I had the stroke", "Help, please"])
+  answer(tab, ["I had the stroke"])
+  answer(tab, no_miss + ["Help, please"])
   expect heading(tab) == "How often do you want help with shopping?"
   tab.visit("/?screen=request")
   expect tab.texts(css(".part-help .says")) == ["I want help carrying bags."]

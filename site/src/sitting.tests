@@ -1,6 +1,6 @@
 import clock { FakeClock }
 import test_tabs { BrowserTab, css, open_tab, wait }
-import ./helpers { answer, be_helper, heading }
+import ./helpers { answer, be_helper, heading, no_miss }
 
 with test_tabs
 
@@ -16,7 +16,10 @@ const anyone: List<Answerer> = [:me, :helper("Sam"), :helper("")]
 fn open_sitting(who: Answerer) -> BrowserTab {
   tab = open_tab("/?screen=calls")
   match who {
-    :me => answer(tab, ["I had the stroke"])
+    :me => {
+      answer(tab, ["I had the stroke"])
+      answer(tab, no_miss)
+    }
     :helper(name) => be_helper(tab, name)
   }
 
@@ -101,6 +104,7 @@ test "a sitting that begins long after the last one gets its own half hour" {
   tab = open_sitting(:helper("Sam"))
   wait(2h)
   answer(tab, ["I had the stroke"])
+  answer(tab, no_miss)
   wait(29m)
   answer(tab, ["Yes"])
   expect heading(tab) == "Do you want help calling family?"

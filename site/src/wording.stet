@@ -1,7 +1,8 @@
 // The words of the questions and statements. Each is one short phrase with its key words in bold.
 import ./inquiry { Standing }
 import ./needs { Need, Pace, Topic }
-import ./questions { Way, Wish }
+import ./practice { Drill }
+import ./questions { Side, Way, Wish }
 import ./statements { Advice, Statement }
 
 pub data Phrase { before: Text = "", bold: Text, after: Text = "" }
@@ -40,6 +41,24 @@ pub table cue(standing: Standing) -> Str {
   :open(:asked_once) => "Once more, to be sure."
   :open(_)           => "Let's try another way."
   _                  => "Take your time."
+}
+
+pub fn asking_drill(drill: Drill) -> Phrase {
+  match drill {
+    :is_bus => Phrase { before: "Is this a ", bold: "bus", after: "?" }
+    :is_food => Phrase { before: "Is this ", bold: "food", after: "?" }
+    :eat => Phrase { before: "Which can you ", bold: "eat", after: "?" }
+    :ride => Phrase { before: "Which can you ", bold: "ride", after: "?" }
+  }
+}
+
+pub table drill_label(drill: Drill, side: Side) -> Str {
+  :is_bus or :is_food | :first  => "Yes"
+  :is_bus or :is_food | :second => "No"
+  :eat                | :first  => "Money"
+  :eat                | :second => "Food"
+  :ride               | :first  => "Bus"
+  :ride               | :second => "Phone"
 }
 
 pub fn asking_how_often(topic: Topic) -> Phrase {

@@ -1,12 +1,36 @@
-// The two kinds of question: about one need, and about how often.
+// The three kinds of question: for practice, about one need, and about how often.
 import ../needs { Need, Pace, Topic }
+import ../practice { Drill }
 import ../questions { Question, Side }
 import ../stage { Choice, Choices, Heading, Moves, NotSure, Skip }
-import ../symbols/choices { ChoiceSymbol, PaceSymbol }
+import ../symbols/choices { ChoiceSymbol, DrillChoiceSymbol, DrillSymbol, PaceSymbol }
 import ../symbols/subjects { NeedSymbol, TopicSymbol }
-import ../wording { asking, asking_how_often, choice_label }
+import ../wording { asking, asking_drill, asking_how_often, choice_label, drill_label }
 
 type Pick = nothing | side(Side) | not_sure
+
+// `on.answer` sends the side that was picked, or none for "Not sure" or Skip.
+pub view AskDrill(drill: Drill, on.answer: Side?) {
+  var pick = Pick.nothing
+  live tapped = if @pick is :side(side) { some(side) } else { none }
+
+  <Heading phrase={asking_drill(drill)}><DrillSymbol drill={drill}/></Heading>
+  <Choices layout={drill.layout}>
+    for side in Side.all {
+      <Choice
+        label={drill_label(drill, side)}
+        is_chosen={@tapped == side}
+        on.choose={@pick = :side(side)}
+      >
+        <DrillChoiceSymbol drill={drill} side={side}/>
+      </Choice>
+    }
+  </Choices>
+  <Moves is_ready={@pick != :nothing} on.next={on.answer(@tapped)}>
+    <NotSure is_chosen={@pick == :not_sure} on.choose={@pick = :not_sure}/>
+    <Skip on.skip={on.answer(none)}/>
+  </Moves>
+}
 
 // `on.answer` sends the side that was picked, or none for "Not sure".
 pub view AskAboutNeed(need: Need, question: Question, on.answer: Side?, on.skip) {

@@ -3,15 +3,16 @@ import icons { Icon }
 import ../form { Step }
 import ../lines { Line }
 import ../needs { Need, Topic }
+import ../practice { Drill }
 import ../questions { Reply }
 import ../saved
-import ../sitting
+import ../sitting { WallClock }
 import ../stage { Heading }
 import ../statements { Statement }
 import ../symbols/subjects { TopicSymbol }
 import ../wording { Phrase, cue }
 import ./advising { Advising }
-import ./asking { AskAboutNeed, AskHowOften }
+import ./asking { AskAboutNeed, AskDrill, AskHowOften }
 import ./who { AskWho }
 
 pub view TopicScreen(topic: Topic) {
@@ -28,6 +29,16 @@ view Questions(topic: Topic) {
   var skipped: List<Need?> = []
   live next = saved.form.own.prompts(topic).first_where(prompt => not @skipped.has(prompt.need()))
 
+  // A practice can run out while this screen is open.
+  var now = WallClock.now()
+
+  task follow_clock {
+    loop {
+      await sleep(1s)
+      @now = WallClock.now()
+    }
+  }
+
   // A skip of "How often" goes with the last wish for help, as an answer to it does.
   task forget_skipped_pace {
     run while not saved.form.own.wants_help_with(topic)
@@ -42,8 +53,17 @@ view Questions(topic: Topic) {
     sitting.take_step(if need is some(it) { Step.reopen(it) } else { Step.set_pace(topic, none) })
   }
 
-  if @next is some(prompt) {
-    <Progress topic={topic} need={prompt.need()}/>
+  if @next is some(:about(_, _)) and saved.form.own.practices.due(@now) is some(drill) {
+    <Progress topic={topic}>"Practice. {Int(drill) + 1} of {Drill.all.size}."</Progress>
+    <AskDrill
+      key={drill}
+      drill={drill}
+      on.answer={sitting.take_step(:practice(drill, value, WallClock.now()))}
+    />
+  } else if @next is some(prompt) {
+    <Progress topic={topic}>
+      if prompt.need() is some(need) { {cue(saved.form.own.standing(need))} } else { "Last one." }
+    </Progress>
     match prompt {
       :about(need, question) => <AskAboutNeed
         key={(need, question)}
@@ -52,7 +72,7 @@ view Questions(topic: Topic) {
         on.answer={sitting.take_step(:reply(need, Reply {
           question,
           tapped: value,
-          at: Clock.now(),
+          at: WallClock.now(),
         }))}
         on.skip={@skipped.push(need)}
       />
@@ -67,16 +87,14 @@ view Questions(topic: Topic) {
   }
 }
 
-view Progress(topic: Topic, need: Need?) {
+view Progress(topic: Topic, children: view()) {
   <div class="progress">
     <p>
       // The full warning is below the question, where it may be out of sight.
       if saved.has_failed {
         <b>"Not saving answers."</b>
-      } else if need is some(it) {
-        {cue(saved.form.own.standing(it))}
       } else {
-        "Last one."
+        children()
       }
     </p>
     <progress aria-label="Progress" max="100" value={saved.form.own.percent_done(topic)}></progress>

@@ -57,7 +57,7 @@ test "a skipped question comes back at the next visit" {
 test "a pick doesn't carry over when another tab answers the same question" {
   tab = open_topic("Shopping")
   tab.click("No")
-  answer(open_topic("Shopping"), ["Yes"])
+  answer(open_topic("Shopping", practice: []), ["Yes"])
   expect heading(tab) == "Do you want help carrying bags?"
   expect tab.is_disabled("Next")
 }

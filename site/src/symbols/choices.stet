@@ -1,6 +1,7 @@
 // The drawings on the choices, and the signs that the other screens share.
 import ../needs { Need, Pace }
-import ../questions { Way, Wish }
+import ../practice { Drill }
+import ../questions { Side, Way, Wish }
 import ./drawing { Bust, Drawing, Figure, Shirt }
 import ./subjects { NeedSymbol }
 
@@ -10,6 +11,24 @@ pub view ChoiceSymbol(need: Need, way: Way, wish: Wish, is_chosen: Bool) {
     :pictures | :sentence => <WishSymbol wish={wish}/>
     :sorting => <SortingBox need={need} wish={wish} is_filled={is_chosen}/>
     :who => if wish == :help { <Together/> } else { <Portrait shirt={:me}/> }
+  }
+}
+
+// What a practice question shows. Where the choices are pictures, another would give the answer
+// away.
+pub view DrillSymbol(drill: Drill) {
+  match drill {
+    :is_bus => <NeedSymbol need={:bus}/>
+    :is_food => <NeedSymbol need={:ringing}/>
+    :eat | :ride => {}
+  }
+}
+
+pub view DrillChoiceSymbol(drill: Drill, side: Side) {
+  match drill {
+    :is_bus | :is_food => if side == :first { <Tick/> } else { <Cross/> }
+    :eat => <NeedSymbol need={if side == :first { :paying } else { :food }}/>
+    :ride => <NeedSymbol need={if side == :first { :bus } else { :ringing }}/>
   }
 }
 

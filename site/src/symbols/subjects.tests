@@ -1,6 +1,6 @@
 // Someone who can't read the words knows what's being asked about only by its drawing.
 import test_tabs { BrowserTab, css, open_tab }
-import ../helpers { answer, be_helper, hand_over, heading, open_topic }
+import ../helpers { answer, be_helper, hand_over, heading, no_miss, open_topic }
 
 with test_tabs
 
@@ -46,6 +46,7 @@ test "each topic and each need has its own drawing, on every screen that shows o
   hand_over(tab)
   answer(tab, ["I had the stroke"])
   tab.click(topic.label)
+  answer(tab, no_miss)
   var replies = [0; 3]
   for place in [0, 1, 2, 1, 0, 1, 2, 0, 2] {
     need = topic.needs()[place]
@@ -72,4 +73,22 @@ test "each topic and each need has its own drawing, on every screen that shows o
   expect_rows(tab, ".part-help .lines", labels)
   expect_rows(tab, ".part-pace .lines", [topic.label])
   expect_rows(tab, ".part-helpers .lines", labels)
+}
+
+test "each practice question and choice has its drawing, and none gives the answer away" {
+  tab = open_topic("Calls", practice: [])
+  var seen = List<List<List<Text>>>()
+  for label in no_miss {
+    seen.push(
+      [".heading", ".choice:first-child", ".choice:last-child"].map(it => subjects(tab, it))
+    )
+    answer(tab, [label])
+  }
+
+  expect seen == [
+    [["Taking the bus"], [], []],
+    [["Answering the phone"], [], []],
+    [[], ["Paying"], ["Buying food"]],
+    [[], ["Taking the bus"], ["Answering the phone"]],
+  ]
 }
