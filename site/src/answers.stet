@@ -52,7 +52,8 @@ pub fn Answers.yes_no_slips(self) -> Int {
 }
 
 fn Answers.opening(self, need: Need) -> Opening {
-  style = if @yes_no_slips() >= slips_allowed { Style.guided } else { Style.plain }
+  doubts_yes_and_no = @yes_no_slips() >= slips_allowed or @practices.latest_missed_yes_or_no()
+  style = if doubts_yes_and_no { Style.guided } else { Style.plain }
 
   // The side changes after every second need, so that a run of like answers has no easy rhythm.
   turn = Int(need) / 2 + @inquiry(need).rounds.size
@@ -142,7 +143,7 @@ pub fn Answers.add_reply(edit self, need: Need, reply: Reply) -> Bool {
 
   if @practices.due(reply.at) is not none { return false }
   var changed = @inquiry(need)
-  if not changed.add(@opening(need), reply) { return false }
+  if not changed.add(@opening(need), reply, @practices.latest_has_miss()) { return false }
 
   // This reply could make help firm, and a saved form may hold a pace from some earlier wish.
   @drop_unwanted_pace(need.topic)

@@ -6,7 +6,7 @@ import ./rounds { Round, Style, style_after }
 // Questions are tiring, so a need that's unsettled after this many rounds is left for a real talk.
 const rounds_per_try = 2
 
-pub type Doubt is Json = asked_once | mixed | unsure | reopened
+pub type Doubt is Json = asked_once | mixed | unsure | reopened | needs_four
 pub type Standing is Json = not_asked | open(Doubt) | firm(Wish)
 
 // The first `set_aside` rounds came before the person asked to start again. They stay on the
@@ -37,8 +37,16 @@ spec fn times_said(rounds: [Round], wish: Wish) -> Int {
     + rounds.count(round => round.second is some(second) and second.wish() == wish)
 }
 
-// Only the latest round can make a need firm. Counting two replies out of three would let anyone
-// who answers three times confirm something, whatever they tapped.
+// Whether the replies since the fresh start are four that say "on my own", in four ways.
+pub fn Inquiry.is_declined_four_times(self) -> Bool {
+  [one, other] = @rounds[@set_aside..] else return false
+  one.confirmed() == :alone
+    and other.confirmed() == :alone
+    and one.replies().all(a => other.replies().all(b => a.question.way != b.question.way))
+}
+
+// A need is never firm unless its latest round agrees. Counting two replies out of three would let
+// anyone who answers three times confirm something, whatever they tapped.
 pub fn Inquiry.standing(self) -> Standing {
   // A firm answer rests on two replies that agree, asked in two ways and tapped on two sides.
   claim if result is :firm(wish) {
@@ -64,10 +72,14 @@ pub fn Inquiry.standing(self) -> Standing {
       or (result == :firm(:alone) and for_alone >= 3)
   }
 
-  // Two replies that agree are heard if nothing is against them, or if they follow a conflict.
-  claim if @current_round()?.confirmed() is some(wish) {
-    follows_conflict = @rounds[@set_aside..].any(round => round.has_conflict())
-    if for_help == 0 or for_alone == 0 or follows_conflict { result == :firm(wish) }
+  // Two replies that agree are heard if nothing is against them, or if they follow a conflict. Only
+  // a shaky "on my own" takes more.
+  claim if @current_round() is some(round) and round.confirmed() is some(wish) {
+    follows_conflict = @rounds[@set_aside..].any(it => it.has_conflict())
+    if (wish == :help or not round.is_shaky)
+        and (for_help == 0 or for_alone == 0 or follows_conflict) {
+      result == :firm(wish)
+    }
   }
 
   if @rounds.is_empty() { return :not_asked }
@@ -75,12 +87,20 @@ pub fn Inquiry.standing(self) -> Standing {
   rounds = @rounds[@set_aside..]
   is_mixed = rounds.any(it => it.has_said(:help)) and rounds.any(it => it.has_said(:alone))
 
+  if @is_declined_four_times() { return :firm(:alone) }
+
   // After a "Not sure", the conflict can be with this round's first reply, which then isn't new.
-  if latest.confirmed() is some(wish) and (not is_mixed or rounds.any(it => it.has_conflict())) {
+  if latest.confirmed() is some(wish)
+      and not latest.is_shaky_refusal()
+      and (not is_mixed or rounds.any(it => it.has_conflict())) {
     return :firm(wish)
   }
 
   if is_mixed { return :open(:mixed) }
+  if rounds[0].is_shaky_refusal() and (rounds.size == 1 or latest.is_waiting()) {
+    return :open(:needs_four)
+  }
+
   if latest.is_waiting() { :open(:asked_once) } else { :open(:unsure) }
 }
 
@@ -117,7 +137,8 @@ pub fn Inquiry.next_question(self, opening: Opening) -> Question? {
 
   if @current_round() is some(latest) {
     if latest.is_waiting() { return latest.recheck() }
-    if latest.confirmed() is not none or @rounds.size - @set_aside >= rounds_per_try { return none }
+    is_enough = latest.confirmed() is not none and not latest.is_shaky_refusal()
+    if is_enough or @rounds.size - @set_aside >= rounds_per_try { return none }
   }
 
   @next_style(opening).opening_question(opening.help_side)
@@ -125,7 +146,7 @@ pub fn Inquiry.next_question(self, opening: Opening) -> Question? {
 
 // Returns false if the reply isn't to the question that's due, as when another tab has just
 // answered it.
-pub fn Inquiry.add(edit self, opening: Opening, reply: Reply) -> Bool {
+pub fn Inquiry.add(edit self, opening: Opening, reply: Reply, is_shaky: Bool) -> Bool {
   claim result == (old @next_question(opening) == reply.question)
   claim if not result { identical(self, old self) }
   claim if result { @replies() == old @replies() + [reply] }
@@ -138,17 +159,24 @@ pub fn Inquiry.add(edit self, opening: Opening, reply: Reply) -> Bool {
   // A reply completes the round that's waiting for it, and otherwise begins a new one.
   claim if result {
     if old @current_round() is some(waiting) and waiting.is_waiting() {
-      @current_round() == Round { ..waiting, second: reply }
+      @current_round() == Round { ..waiting, second: reply, is_shaky: waiting.is_shaky or is_shaky }
     } else {
-      @current_round() is some(round) and round.first == reply and round.second is none
+      @current_round() is some(round)
+        and round.first == reply
+        and round.second is none
+        and round.is_shaky == is_shaky
     }
   }
 
   if @next_question(opening) != reply.question { return false }
   if @current_round() is some(latest) and latest.is_waiting() {
-    @rounds[@rounds.size - 1].second = reply
+    @rounds[@rounds.size - 1] = Round {
+      ..latest,
+      second: reply,
+      is_shaky: latest.is_shaky or is_shaky,
+    }
   } else {
-    @rounds.push(Round { style: @next_style(opening), first: reply })
+    @rounds.push(Round { style: @next_style(opening), first: reply, is_shaky })
   }
 
   true

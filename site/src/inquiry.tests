@@ -2,18 +2,18 @@ import ./questions { Way, opposite }
 
 const plain_opening = Opening { style: :plain, help_side: :first }
 
-fn tap(edit inquiry: Inquiry, side: Side?) {
+fn tap(edit inquiry: Inquiry, side: Side?, is_shaky: Bool = false) {
   question = inquiry.next_question(plain_opening) else panic("nothing is being asked")
-  expect inquiry.add(plain_opening, Reply { question, tapped: side, at: Clock.now() })
+  expect inquiry.add(plain_opening, Reply { question, tapped: side, at: Clock.now() }, is_shaky)
 }
 
 // Answers each question with the next wish, wherever that choice is.
-fn say(edit inquiry: Inquiry, wishes: [Wish?]) {
+fn say(edit inquiry: Inquiry, wishes: [Wish?], is_shaky: Bool = false) {
   for wish in wishes {
     question = inquiry.next_question(plain_opening) else panic("nothing is being asked")
     side =
       wish.map(it => if it == :help { question.help_side } else { opposite(question.help_side) })
-    tap(edit inquiry, side)
+    tap(edit inquiry, side, is_shaky: is_shaky)
   }
 }
 
@@ -67,7 +67,7 @@ test "a reopened need takes two new replies, even if it was halfway through a ro
 
 test "a reply that's sent twice counts once" {
   var inquiry = after_saying([:help])
-  expect not inquiry.add(plain_opening, inquiry.replies()[0])
+  expect not inquiry.add(plain_opening, inquiry.replies()[0], false)
   expect inquiry.replies().size == 1
 }
 
@@ -115,4 +115,58 @@ test "replies that differ are settled only by two that agree, and that come afte
       else => expect (inquiry.standing() == :open(:mixed)) == (said.has(:help) and said.has(:alone))
     }
   }
+}
+
+test "after a shaky on my own twice, the next two replies decide, and there's no third round" {
+  shaky_at = each(0, 1)
+  endings: List<(List<Wish?>, Standing, Standing)> = [
+    ([Wish.alone, Wish.alone], :open(:needs_four), :firm(:alone)),
+    ([Wish.alone, Wish.help], :open(:needs_four), :open(:mixed)),
+    ([Wish.alone, none], :open(:needs_four), :open(:unsure)),
+    ([Wish.help, Wish.help], :open(:mixed), :open(:mixed)),
+    ([Wish.help, Wish.alone], :open(:mixed), :open(:mixed)),
+    ([Wish.help, none], :open(:mixed), :open(:mixed)),
+    ([none], :open(:unsure), :open(:unsure)),
+  ]
+
+  (wishes, after_third, at_end) = endings[each(0..7)]
+  var inquiry = Inquiry()
+  say(edit inquiry, [:alone], is_shaky: shaky_at == 0)
+  expect inquiry.standing() == :open(:asked_once)
+  say(edit inquiry, [:alone], is_shaky: shaky_at == 1)
+  expect inquiry.standing() == :open(:needs_four)
+  say(edit inquiry, wishes[..1], is_shaky: each(false, true))
+  expect inquiry.standing() == after_third
+  say(edit inquiry, wishes[1..], is_shaky: each(false, true))
+  expect inquiry.standing() == at_end
+  expect inquiry.next_question(plain_opening) is none
+}
+
+test "in a second round, on my own twice is enough only if neither of those two is shaky" {
+  openings: List<(List<Wish?>, Doubt)> = [
+    ([Wish.help, Wish.alone], :mixed),
+    ([Wish.alone, none], :unsure),
+    ([none], :unsure),
+  ]
+
+  (first_round, doubt) = openings[each(0..3)]
+  (third, fourth) = (each(false, true), each(false, true))
+  var inquiry = Inquiry()
+  say(edit inquiry, first_round, is_shaky: each(false, true))
+  say(edit inquiry, [:alone], is_shaky: third)
+  say(edit inquiry, [:alone], is_shaky: fourth)
+  expect inquiry.standing() == if third or fourth { :open(doubt) } else { :firm(:alone) }
+  expect inquiry.next_question(plain_opening) is none
+}
+
+test "four shaky replies from a fresh start are in four ways, whichever style they begin in" {
+  var inquiry = Inquiry()
+  for _ in 0..each(0..3) {
+    say(edit inquiry, [none])
+    inquiry.reopen()
+  }
+
+  say(edit inquiry, [:alone, :alone, :alone, :alone], is_shaky: true)
+  expect inquiry.standing() == :firm(:alone)
+  expect Set.of(ways(inquiry).reversed()[..4]).size == 4
 }

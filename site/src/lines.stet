@@ -1,4 +1,5 @@
 // How a statement looks, wherever it's shown.
+import ./saved
 import ./stage { Words }
 import ./statements { Statement }
 import ./symbols/choices { PaceSymbol, QuestionMark, WishSymbol }
@@ -37,7 +38,7 @@ pub view Line(statement: Statement, remarks: [Text] = [], children: view()) {
     <StatementSymbols statement={statement}/>
     <div class="words">
       <p class="says"><Words phrase={stating(statement)}/></p>
-      <p class="footing">{footing(statement)}</p>
+      <p class="footing">{footing(saved.form.own, statement)}</p>
       if not remarks.is_empty() { <p class="remarks">{remarks.join(" ")}</p> }
     </div>
     children()

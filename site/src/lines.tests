@@ -1,7 +1,7 @@
 // Someone with aphasia may go by the pictures alone, so each has to mean what its words do.
 import test_tabs { BrowserTab, css, open_tab }
 import ./helpers {
-  answer, be_helper, drawing, footings, hand_over, heading, open_topic, statements,
+  answer, be_helper, drawing, footings, hand_over, heading, no_miss, open_topic, statements,
 }
 
 with test_tabs
@@ -13,8 +13,8 @@ const listed_sign = ".line:first-child .pair > :not(:first-child)"
 const reviewed_sign = ".statement .pair > :not(:first-child)"
 
 // Gives these replies about calling the doctor, and skips all else, which ends at the summary.
-fn reply_about_doctor(labels: [Str]) -> BrowserTab {
-  tab = open_topic("Calls")
+fn reply_about_doctor(labels: [Str], practice: [Str] = no_miss) -> BrowserTab {
+  tab = open_topic("Calls", practice: practice)
   for label in labels {
     while not heading(tab).contains("doctor") { tab.click("Skip") }
     answer(tab, [label])
@@ -121,6 +121,24 @@ test "a firm wish to manage alone is one figure on every screen" {
   expect_everywhere(reply_about_doctor(["No", "On my own"]), Shown {
     words: "I want to call the doctor on my own.",
     footing: "Firm. I said this twice, in two ways.",
+    sign: "on my own",
+    tone: "tone-firm",
+    mark: "On my own",
+    part: "What I want to do on my own",
+  })
+}
+
+test "a shaky on my own is a question mark on every screen, until it's been said four times" {
+  replies = ["No", "On my own", "by myself"][..each(2, 3)]
+  tab = reply_about_doctor(replies, practice: ["Yes", "No", "Food", "Phone"])
+  expect_everywhere(tab, not_settled("It needs four answers."))
+}
+
+test "four answers that agree are called four on every screen" {
+  replies = ["No", "On my own", "by myself", "Fine alone"]
+  expect_everywhere(reply_about_doctor(replies, practice: ["Yes", "No", "Food", "Phone"]), Shown {
+    words: "I want to call the doctor on my own.",
+    footing: "Firm. I said this four times, in four ways.",
     sign: "on my own",
     tone: "tone-firm",
     mark: "On my own",

@@ -60,6 +60,15 @@ pub fn Practices.finished(self) -> List<Practice> { @all.filter(it => it.is_fini
 
 pub fn Practices.latest_finished(self) -> Practice? { @finished().last() }
 
+// A reply that's given while this holds is shaky.
+pub fn Practices.latest_has_miss(self) -> Bool {
+  @latest_finished() is some(latest) and latest.has_miss()
+}
+
+pub fn Practices.latest_missed_yes_or_no(self) -> Bool {
+  @latest_finished() is some(latest) and latest.hits(:yes_or_no) < 2
+}
+
 fn Practices.current(self, now: Moment) -> Practice? {
   latest = try @all.last()
   if latest.is_current(now) { latest } else { none }

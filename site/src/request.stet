@@ -153,7 +153,7 @@ pub fn as_text(form: Form, name: Str) -> Text {
     if statements.is_empty() { continue }
     lines.extend(["", "{part.title}. {part.blurb}"])
     for statement in statements {
-      details = [Text(footing(statement))] + remarks(form, statement)
+      details = [Text(footing(form.own, statement))] + remarks(form, statement)
       lines.push("- {stating(statement).text()} ({details.join(" ")})")
     }
   }

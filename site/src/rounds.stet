@@ -32,7 +32,8 @@ pub fn Style.opening_question(self, help_side: Side) -> Question {
   Question { way: @opening, layout: @layout, help_side }
 }
 
-pub data Round is Json { style: Style, first: Reply, second: Reply? = none }
+// A round is shaky if either reply was given while the latest finished practice had a miss.
+pub data Round is Json { style: Style, first: Reply, second: Reply? = none, is_shaky: Bool = false }
 
 // After "Not sure" there's no answer to recheck, so the round is over.
 pub fn Round.is_waiting(self) -> Bool { @second is none and @first.tapped is not none }
@@ -43,6 +44,9 @@ pub fn Round.recheck(self) -> Question {
 }
 
 pub fn Round.confirmed(self) -> Wish? { confirmed_by(@first, try @second) }
+
+// Two answers can agree by chance, so after a miss they aren't enough to turn help down.
+pub fn Round.is_shaky_refusal(self) -> Bool { @is_shaky and @confirmed() == :alone }
 
 pub fn Round.has_conflict(self) -> Bool {
   @second is some(second) and are_in_conflict(@first, second)

@@ -1,4 +1,5 @@
 // The words of the questions and statements. Each is one short phrase with its key words in bold.
+import ./answers { Answers }
 import ./inquiry { Standing }
 import ./needs { Need, Pace, Topic }
 import ./practice { Drill }
@@ -38,9 +39,9 @@ pub table choice_label(way: Way, wish: Wish) -> Str {
 
 // Says why a need has come up again, so that a recheck doesn't feel like a wrong answer.
 pub table cue(standing: Standing) -> Str {
-  :open(:asked_once) => "Once more, to be sure."
-  :open(_)           => "Let's try another way."
-  _                  => "Take your time."
+  :open(:asked_once) or :open(:needs_four) => "Once more, to be sure."
+  :open(_)                                 => "Let's try another way."
+  _                                        => "Take your time."
 }
 
 pub fn asking_drill(drill: Drill) -> Phrase {
@@ -118,19 +119,26 @@ fn stating_advice(advice: Advice) -> Phrase {
 }
 
 // How much weight a reader should give to a statement.
-pub table footing(statement: Statement) -> Str {
+pub fn footing(own: Answers, statement: Statement) -> Str {
+  claim result.starts_with("Firm.") == (statement is :own(_, :firm(_)))
+
+  if statement is :own(need, :firm(:alone)) and own.inquiry(need).is_declined_four_times() {
+    return "Firm. I said this four times, in four ways."
+  }
+
+  usual_footing(statement)
+}
+
+table usual_footing(statement: Statement) -> Str {
   :own(_, :firm(_))           => "Firm. I said this twice, in two ways."
   :own(_, :open(:asked_once)) => "Not settled. It needs a second answer."
+  :own(_, :open(:needs_four)) => "Not settled. It needs four answers."
   :own(_, :open(:mixed))      => "Not settled. My answers did not match."
   :own(_, :open(:unsure))     => "Not settled. I was not sure."
   :own(_, :open(:reopened))   => "Not settled. I want to answer again."
   :own(_, :not_asked)         => "Not answered yet."
   :pace(_, _)                 => "Asked once. Not double-checked."
   :advice(_)                  => "A helper's answer. Not mine."
-}
-
-claim every statement: Statement {
-  footing(statement).starts_with("Firm.") == (statement is :own(_, :firm(_)))
 }
 
 test "no two ways share a question or a choice" {

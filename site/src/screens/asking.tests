@@ -1,7 +1,8 @@
 // The practice, as the person meets it.
 import test_tabs { css, open_tab, wait }
 import ../helpers {
-  answer, be_helper, choices, cue_line, drawn_choices, hand_over, heading, no_miss, open_topic,
+  answer, be_helper, choices, cue_line, drawn_choices, footings, hand_over, heading, no_miss,
+  open_topic,
 }
 
 with test_tabs
@@ -77,4 +78,30 @@ test "a practice isn't a statement, and erasing the form erases it" {
   }
 
   expect cue_line(open_topic("Calls", practice: [])) == "Practice. 1 of 4."
+}
+
+test "new needs begin in the guided style only while the latest practice missed a yes or a no" {
+  practices: List<(List<Text>, Text)> = [
+    (["No", "No", "Food", "Bus"], "I want to call the doctor …"),
+    (["Yes", "Skip", "Food", "Bus"], "I want to call the doctor …"),
+    (["Yes", "No", "Money", "Not sure"], "Do you want help calling the doctor?"),
+  ]
+
+  (replies, question) = practices[each(0..3)]
+  tab = open_topic("Calls", practice: replies)
+  expect heading(tab) == question
+  wait(13h)
+  expect heading(open_topic("Calls")) == "Do you want help calling the doctor?"
+}
+
+test "a shaky reply stays shaky after a practice with no miss" {
+  tab = open_topic("Calls", practice: ["Yes", "No", "Money", "Bus"])
+  answer(tab, ["No"])
+  wait(13h)
+  later = open_topic("Calls")
+  answer(later, ["Skip", "Skip", "On my own"])
+  expect (cue_line(later), heading(later))
+    == ("Once more, to be sure.", "I want to call the doctor …")
+  answer(later, ["by myself", "Fine alone"])
+  expect footings(later)[0] == "Firm. I said this four times, in four ways."
 }

@@ -92,7 +92,7 @@ view ReviewOne(
     <div>
       <p class="count">"{number} of {total}"</p>
       <h1 tabindex="-1" autofocus><Words phrase={stating(statement)}/></h1>
-      <p class="footing">{footing(statement)}</p>
+      <p class="footing">{footing(saved.form.own, statement)}</p>
     </div>
     <SayAgain text={stating(statement).text()}/>
   </div>
