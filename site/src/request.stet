@@ -1,6 +1,8 @@
 // The finished request: which part each statement goes in, and what a reader is told about it.
+import locale
 import ./form { Form }
 import ./needs { Need }
+import ./practice { Practice }
 import ./questions { Reply }
 import ./statements { Advice, Statement }
 import ./wording { footing, stating }
@@ -67,9 +69,22 @@ pub fn remarks(form: Form, statement: Statement) -> List<Text> {
     result.has("Some earlier answers were different.") == form.own.inquiry(need).has_wavered()
   }
 
+  // Nor that it rests on a shaky reply, which is the first thing that's said of it.
+  spec is_shaky = statement is :own(need, :firm(_))
+    and form.own.inquiry(need).rounds.last() is some(round)
+    and round.is_shaky
+  claim result.has("Some practice questions were missed.") == is_shaky
+  claim if is_shaky { result[0] == "Some practice questions were missed." }
+
   claim result.has("I have not checked this yet.") == (form.verdict(statement) is none)
 
   var found = List<Text>()
+  if statement is :own(need, :firm(_))
+      and form.own.inquiry(need).rounds.last() is some(round)
+      and round.is_shaky {
+    found.push("Some practice questions were missed.")
+  }
+
   if statement is :own(need, :firm(_)) and form.own.inquiry(need).has_wavered() {
     found.push("Some earlier answers were different.")
   }
@@ -125,7 +140,15 @@ pub fn notes(form: Form) -> List<Text> {
     )
   }
 
-  found
+  newest_first = form.own.practices.finished().reversed()
+  found + newest_first[..min(newest_first.size, practices_noted)].map(practice_note)
+}
+
+const practices_noted = 3
+
+fn practice_note(practice: Practice) -> Text {
+  scores = "yes or no {practice.hits(:yes_or_no)} of 2, pictures {practice.hits(:pictures)} of 2"
+  "Practice on {locale.moment_date(practice.began)}: {scores}."
 }
 
 // Fewer taps than this can fall on one side by chance.

@@ -1,7 +1,12 @@
+import messages
 import ./form { Answerer }
 import ./helpers { practiced_form }
 import ./needs { Topic }
+import ./practice { Drill }
 import ./questions { Question, Side, opposite }
+
+// Unlike a browser, this names the time zone after a date.
+with Intl = messages.English {}
 
 fn answer_topic(edit form: Form, topic: Topic, choose: fn(Need, Question) -> Side?) {
   while form.own.prompts(topic).first() is some(:about(need, question)) {
@@ -51,6 +56,7 @@ test "the text has each statement in its part, with its footing" {
     Notes from the form
     - Not answered yet, which is not a no: buying food, carrying bags, paying, taking the bus, going for a walk, visiting friends.
     - A yes or a no did not match the picture chosen next, for 1 need. Please check a yes or a no in a second way.
+    - Practice on Mar 1, 2027 UTC: yes or no 2 of 2, pictures 2 of 2.
     """
 }
 
@@ -72,5 +78,13 @@ test "tapping one spot throughout leaves all nine needs open, and the reader is 
 test "being unsure throughout isn't called a habit of tapping" {
   var form = practiced_form()
   for topic in Topic.all { answer_topic(edit form, topic, (_, _) => none) }
-  expect notes(form).is_empty()
+  expect notes(form) == ["Practice on Mar 1, 2027 UTC: yes or no 2 of 2, pictures 2 of 2."]
+}
+
+test "the practice's taps count toward no other note" {
+  var form = Form()
+  for drill in Drill.all { form.apply(:me, :practice(drill, Side.first, Clock.now())) }
+  question = form.own.next_question(:food) else panic("a new need has a question")
+  form.apply(:me, :reply(:food, Reply { question, tapped: :first, at: Clock.now() }))
+  expect notes(form)[1..] == ["Practice on Mar 1, 2027 UTC: yes or no 1 of 2, pictures 1 of 2."]
 }

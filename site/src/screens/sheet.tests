@@ -15,7 +15,7 @@ test "the request keeps firm, open and helpers' answers apart" {
   expect part(tab, "helpers") == ["My helper Sam thinks I need help carrying bags."]
   expect tab.texts(css(".part-helpers .remarks"))
     == ["My own firm answer is different. I have not checked this yet."]
-  expect tab.texts(css(".notes li")).size == 2
+  expect tab.texts(css(".notes li")).size == 3
 }
 
 test "each statement's picture matches its words" {
