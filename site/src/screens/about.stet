@@ -6,8 +6,20 @@ pub view About() {
     <summary>"For family and helpers"</summary>
     <ul>
       <li>
+        <b>"A practice comes first."</b>
+        " Four questions with known answers show how well the taps are working today. It lasts 12 hours, and its scores go on the request. It doesn't test anyone's right to decide."
+      </li>
+      <li>
+        <b>"Please don't prompt."</b>
+        " Don't hint, point or correct, even in the practice. A miss is useful, since it makes the form take more care."
+      </li>
+      <li>
         <b>"Each need is asked twice."</b>
         " Aphasia can turn a no into a yes, so an answer is firm only when it's given again, in other words and with the choices swapped."
+      </li>
+      <li>
+        <b>"After a miss, “on my own” takes four answers."</b>
+        " Two could agree by chance, so all four have to agree before help is turned down. Asking for help still takes two."
       </li>
       <li>
         <b>"Mixed answers are not a no."</b>

@@ -105,3 +105,16 @@ test "a shaky reply stays shaky after a practice with no miss" {
   answer(later, ["by myself", "Fine alone"])
   expect footings(later)[0] == "Firm. I said this four times, in four ways."
 }
+
+test "helpers are told about the practice and the four answers, and asked not to prompt" {
+  tab = open_tab("/")
+  tab.click("For family and helpers")
+  for words in [
+    "A practice comes first.",
+    "takes four answers.",
+    "Please don't prompt.",
+    "It doesn't test anyone's right to decide.",
+  ] {
+    expect tab.has_text(css("details"), words)
+  }
+}
