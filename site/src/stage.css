@@ -22,6 +22,7 @@
 
 .say-again { position: absolute; inset: auto auto -0.5rem -0.3rem; width: 3.2rem; padding: 0; border-radius: 50%; }
 .short .say-again { position: static; flex: none; }
+.tall .say-again { inset: 0.3rem auto auto 0.3rem; }
 
 .choices {
   display: grid;

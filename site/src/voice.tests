@@ -1,5 +1,5 @@
-import test_tabs { css, open_tab, wait }
-import ./helpers { answer, open_filled_form, open_topic }
+import test_tabs { BrowserTab, css, open_tab, wait }
+import ./helpers { answer, be_helper, footings, open_filled_form, open_topic }
 
 const on_device = Voice { name: "Ann", language: "en-GB", is_on_device: true }
 const on_server = Voice { name: "Cloud", language: "en-US", is_on_device: false }
@@ -187,4 +187,82 @@ test "helpers are told that nothing is sent" {
   tab.click("For family and helpers")
   expect tab.texts(css("details li")).last()
     == "Nothing is sent. The answers stay in this browser. Print or copy the request, and give it to whoever arranges support."
+}
+
+test "each practice question is spoken, and so is each choice that's tapped" {
+  tab = open_topic("Calls", practice: [])
+  tab.click("Read aloud")
+  answer(tab, ["Yes", "Not sure", "Money", "Bus"])
+  expect heard() == [
+    "Is this a bus?", "Yes", "Is this food?", "Not sure", "Which can you eat?", "Money",
+    "Which can you ride?", "Bus", "I want to call the doctor …",
+  ]
+}
+
+fn expect_words_in_sight(tab: BrowserTab) {
+  button = tab.bounding_box("Say it again")
+  words = tab.bounding_boxes(css("h1, p, .choice, .onward > *, .bar > *"))
+  expect not words.any(box => box.overlaps(button))
+}
+
+// With no voice, there's one more line that it could cover.
+fn open_reading_aloud() -> BrowserTab {
+  (width, height) = each((320, 568), (360, 640), (1280, 720))
+  Speaker.listed = []
+  tab = open_tab("/?screen=calls")
+  tab.resize(width, height)
+  tab.click("Read aloud")
+  tab
+}
+
+test "Say it again covers no words on any kind of question" {
+  set_time_limit(120s)
+  tab = open_reading_aloud()
+  for label in ["I had the stroke", "Yes", "No", "Food", "Bus", "Skip"] {
+    expect_words_in_sight(tab)
+    answer(tab, [label])
+  }
+
+  // Answering the phone has the longest words.
+  for label in ["Yes", "On my own", "with help", "Help, please", "Every day", "Me and a helper"] {
+    if label == "Me and a helper" { tab.click("Ask again about answering the phone") }
+    expect_words_in_sight(tab)
+    tab.click(label)
+    expect_words_in_sight(tab)
+    tab.click("Next")
+    if label == "Yes" { tab.click("Skip") }
+  }
+}
+
+test "Say it again covers no words on any kind of statement in the review" {
+  set_time_limit(120s)
+  tab = open_reading_aloud()
+  be_helper(tab, "W".repeat(30))
+  tab.click("Answering the phone: Manages alone")
+  tab.visit("/?screen=calls")
+  answer(tab, ["I had the stroke", "Yes", "No", "Money", "Bus"])
+  answer(tab, ["Yes", "No", "No", "On my own", "With a helper", "by myself"])
+  answer(tab, ["On my own", "Fine alone", "Skip", "Not sure"])
+  tab.visit("/?screen=shopping")
+  answer(tab, ["I had the stroke", "Yes", "Not sure", "Yes", "Skip", "Skip", "On my own"])
+  tab.click("Home")
+  tab.click("Check my request")
+  var seen = List<Text>()
+  while tab.is_visible("Skip") {
+    expect_words_in_sight(tab)
+    seen += footings(tab)
+    tab.click("Skip")
+  }
+
+  expect_words_in_sight(tab)
+  expect seen == [
+    "Not settled. It needs a second answer.",
+    "Not settled. I was not sure.",
+    "Not settled. My answers did not match.",
+    "Firm. I said this twice, in two ways.",
+    "Firm. I said this four times, in four ways.",
+    "Not settled. It needs four answers.",
+    "Asked once. Not double-checked.",
+    "A helper's answer. Not mine.",
+  ]
 }

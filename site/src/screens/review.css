@@ -19,4 +19,7 @@
 
 @media (max-width: 36rem) {
   .statement { flex-direction: column; gap: 0; padding-block: 0.4rem; text-align: center; --symbol: 3.5rem; }
+
+  /* The words take the whole width here, so it goes beside the pictures. */
+  .statement :global(.say-again) { inset: 0.3rem auto auto 0.3rem; }
 }
