@@ -1,7 +1,7 @@
 // The proofs start from the steps that the form is handed, and end at its statements. This compares
 // the whole page, from taps to the request, with a plain model that's written from README.md.
-import test_tabs { BrowserTab, css, in_row }
-import ./helpers { answer, be_helper, choices, hand_over, heading, open_topic }
+import test_tabs { BrowserTab, css, in_row, wait }
+import ./helpers { answer, be_helper, choices, hand_over, heading, no_miss, open_topic }
 import ./needs { Pace }
 
 with test_tabs
@@ -18,11 +18,19 @@ type Action =
   | change_it(Which)
   | say_how_often(Pace)
   | advise(Helper, Which, Wish?)
+  | practice_again(has_miss: Bool)
 
 type Actions = List<Action> where it.size <= 8
 
-// `said` has every reply, and `rounds` has those since the need was last reopened.
-data ModelNeed { said: List<Meaning> = [], rounds: List<List<Meaning>> = [] }
+// `said` has every reply, and `shaky` says which of them were. `rounds` has those since the need
+// was last reopened.
+data ModelNeed {
+  said: List<Meaning> = [],
+  shaky: List<Bool> = [],
+  rounds: List<List<Meaning>> = [],
+}
+
+fn ModelNeed.ends_shaky(self) -> Bool { @shaky.reversed()[..2].has(true) }
 
 fn ModelNeed.is_waiting(self) -> Bool { @rounds.last() is some([:help | :alone]) }
 
@@ -30,20 +38,49 @@ fn ModelNeed.part(self) -> Str {
   // Two out of three aren't enough.
   if @rounds is [[earlier, :not_sure], [later, _]] and earlier != later { return "open" }
 
+  // A second round follows on my own twice only if that was shaky, and then all four have to agree.
+  if @rounds is [[:alone, :alone], later] {
+    return if later is [:alone, :alone] { "alone" } else { "open" }
+  }
+
   match @rounds.last() {
     some([:help, :help]) => "help"
-    some([:alone, :alone]) => "alone"
+    some([:alone, :alone]) if not @ends_shaky() => "alone"
     else => "open"
   }
 }
 
-fn ModelNeed.say(edit self, meaning: Meaning) {
-  @said.push(meaning)
-  if @is_waiting() { return @rounds[@rounds.size - 1].push(meaning) }
+fn ModelNeed.say(edit self, meaning: Meaning, is_shaky: Bool) {
+  if @is_waiting() {
+    @rounds[@rounds.size - 1].push(meaning)
+  } else {
+    // The questions are over, so this reply comes after Ask again.
+    if @part() != "open" or @rounds.size == 2 { @rounds.clear() }
+    @rounds.push([meaning])
+  }
 
-  // The questions are over, so this reply comes after Ask again.
-  if @part() != "open" or @rounds.size == 2 { @rounds.clear() }
-  @rounds.push([meaning])
+  @said.push(meaning)
+  @shaky.push(is_shaky)
+}
+
+fn ModelNeed.footing(self) -> Str {
+  said = @rounds.flat_map(round => round)
+  if said is [:alone, :alone, :alone, :alone] {
+    return "Firm. I said this four times, in four ways."
+  }
+
+  if @part() != "open" { return "Firm. I said this twice, in two ways." }
+  if said is [] { return "Not settled. I want to answer again." }
+  if said.has(:help) and said.has(:alone) { return "Not settled. My answers did not match." }
+  if said is [:alone, :alone] | [:alone, :alone, :alone] {
+    return "Not settled. It needs four answers."
+  }
+
+  if @is_waiting() {
+    "Not settled. It needs a second answer."
+  } else {
+    "Not settled. I was not sure."
+  }
 }
 
 fn ModelNeed.words(self, need: Need) -> Text {
@@ -88,6 +125,7 @@ data Model {
   needs: Map<Need, ModelNeed> = Map(),
   advice: Map<(Helper, Need), Wish> = Map(),
   how_often: Text? = none,
+  has_miss: Bool,
 }
 
 fn Model.wants_help(self) -> Bool { @needs.any((_, it) => it.part() == "help") }
@@ -116,7 +154,20 @@ fn act(tab: BrowserTab, edit model: Model, topic: Topic, action: Action) {
       _ = model.advice.swap_remove((helper, need))
       if wish is some(chosen) { model.advice[(helper, need)] = chosen }
     }
+    :practice_again(has_miss) => {
+      wait(13h)
+      answer(tab, ["I had the stroke"])
+
+      // Another topic always has a question that's due.
+      tab.click(if topic == :calls { "Outings" } else { "Calls" })
+      answer(tab, practice_replies(has_miss))
+      model.has_miss = has_miss
+    }
   }
+}
+
+fn practice_replies(has_miss: Bool) -> List<Text> {
+  if has_miss { ["Yes", "Yes", "Food", "Bus"] } else { no_miss }
 }
 
 fn need_in(topic: Topic, which: Which) -> Need {
@@ -134,7 +185,7 @@ fn say_each(tab: BrowserTab, edit model: Model, need: Need, meanings: [Meaning])
   tab.click(need.topic.label)
   for meaning in meanings {
     tap(tab, need, meaning)
-    model.needs.get_or_insert(need, ModelNeed {}).say(meaning)
+    model.needs.get_or_insert(need, ModelNeed {}).say(meaning, model.has_miss)
     if not model.wants_help() { model.how_often = none }
   }
 
@@ -190,6 +241,13 @@ fn expect_request(tab: BrowserTab, model: Model) {
   copied = (tab.copied() else "").lines().filter(line => line.ends_with(")"))
   expect copied.map(line => Text(line.cut_text(" (").0)) == shown.map(line => "- {line.1}")
 
+  for need, it in model.needs {
+    details = "- {it.words(need)} ({it.footing()}"
+    line = copied.first_where(line => line.starts_with(details)) else panic("no line has {details}")
+    expect line.starts_with("{details} Some practice questions were missed.")
+      == (it.part() != "open" and it.ends_shaky())
+  }
+
   tab.click("Show each reply")
   for need, it in model.needs {
     taps = tab.texts(in_row(it.words(need), css(".replies b")))
@@ -197,18 +255,22 @@ fn expect_request(tab: BrowserTab, model: Model) {
   }
 }
 
-fn compare(topic: Topic, actions: [Action]) {
-  tab = open_topic(topic.label)
-  var model = Model {}
+fn compare(topic: Topic, actions: [Action], has_miss: Bool = false) {
+  tab = open_topic(topic.label, practice: practice_replies(has_miss))
+  var model = Model { has_miss }
   for action in actions {
     act(tab, edit model, topic, action)
     expect_request(tab, model)
   }
 }
 
-test "the page's request agrees with a plain model" (topic: Topic, actions: Actions) {
+test "the page's request agrees with a plain model" (
+  topic: Topic,
+  has_miss: Bool,
+  actions: Actions,
+) {
   set_time_limit(120s)
-  compare(topic, actions)
+  compare(topic, actions, has_miss: has_miss)
 }
 
 // Random actions seldom get as far as the later styles.
@@ -231,4 +293,14 @@ test "how often lasts just as long as some wish for help does" {
   var actions: List<Action> = [:say_twice(:first, :help, :help), :say_how_often(:daily)]
   actions.extend(if each(true, false) { [withdraw, wish_again] } else { [wish_again, withdraw] })
   compare(:shopping, actions + [Action.say_how_often(:weekly)])
+}
+
+// Nor as far as the round that follows a shaky one.
+test "a shaky on my own takes four answers, whatever the next practice shows" {
+  set_time_limit(120s)
+  var actions: List<Action> = [
+    :say_twice(:first, :alone, :alone), :practice_again(each(false, true)),
+  ]
+  for _ in 0..2 { actions.push(:say(:first, Meaning.all[each(0..3)])) }
+  compare(:calls, actions, has_miss: true)
 }
