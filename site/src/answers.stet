@@ -133,6 +133,8 @@ pub fn Answers.add_practice_reply(edit self, drill: Drill, tapped: Side?, at: Mo
 
 pub fn Answers.add_reply(edit self, need: Need, reply: Reply) -> Bool {
   claim result == (old self).awaits(need, reply)
+  claim @inquiry(need).set_aside == (old self).inquiry(need).set_aside
+  claim identical(@practices, old @practices)
   claim @inquiry(need).replies()
     == (old self).inquiry(need).replies() + if result { [reply] } else { [] }
   claim every other: Need {
@@ -148,13 +150,20 @@ pub fn Answers.add_reply(edit self, need: Need, reply: Reply) -> Bool {
   // This reply could make help firm, and a saved form may hold a pace from some earlier wish.
   @drop_unwanted_pace(need.topic)
   @inquiries[need] = changed
+  prove every topic: Topic {
+    topic == need.topic or @wants_help_with(topic) == (old self).wants_help_with(topic)
+  }
+
+  prove if (old self).wants_help_with(need.topic) { @wants_help_with(need.topic) }
   true
 }
 
 pub fn Answers.reopen(edit self, need: Need) {
+  claim identical(@practices, old @practices)
   claim @standing(need)
     == if (old self).standing(need) == :not_asked { :not_asked } else { :open(:reopened) }
   claim @inquiry(need).rounds == (old self).inquiry(need).rounds
+  claim @inquiry(need).current_round() is none
   claim every other: Need {
     other == need or @inquiry(other) == (old self).inquiry(other)
   }

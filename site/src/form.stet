@@ -128,10 +128,49 @@ pub fn Form.apply(edit self, by: Answerer, step: Step) {
     }
   }
 
+  // A reply makes its round shaky just if the latest finished practice has a miss.
+  claim if by == :me and step is :reply(need, reply) and (old @own).awaits(need, reply) {
+    follows_shaky = (old @own).inquiry(need).current_round() is some(earlier)
+      and earlier.is_waiting()
+      and earlier.is_shaky
+    @own.inquiry(need).rounds.last() is some(round)
+      and round.is_shaky == (follows_shaky or (old @own).practices.latest_has_miss())
+  }
+
+  // A shaky round stays so, and no round that's over ever changes.
+  claim every need: Need {
+    every i, round in (old @own).inquiry(need).rounds {
+      i < @own.inquiry(need).rounds.size
+        and (round.is_waiting() or @own.inquiry(need).rounds[i] == round)
+        and (not round.is_shaky or @own.inquiry(need).rounds[i].is_shaky)
+    }
+  }
+
+  // After a miss, no step turns help down unless it completes four replies that agree.
+  claim every need: Need {
+    if (old @own).practices.latest_has_miss() and @own.standing(need) == :firm(:alone) {
+      (old @own).standing(need) == :firm(:alone) or @own.inquiry(need).has_four_refusals()
+    }
+  }
+
+  // Only the person answers the practice, and they can't retake one that's finished and current.
+  claim identical(@own.practices, (old @own).practices)
+    or (by == :me and step is :practice(drill, _, at) and (old @own).practices.due(at) == drill)
+
+  // A practice changes no answer, and no statement of the request.
+  claim if step is :practice(_, _, _) {
+    (every need: Need { @own.inquiry(need) == (old @own).inquiry(need) })
+      and (every topic: Topic { @own.pace(topic) == (old @own).pace(topic) })
+      and @advice == old @advice
+  }
+
   // A need stays as it is until the person answers it, or asks to change it.
   claim every need: Need {
     (by == :me and could_change(step, need)) or @own.inquiry(need) == (old @own).inquiry(need)
   }
+
+  // Asking to answer again is a fresh start.
+  claim if by == :me and step is :reopen(need) { @own.inquiry(need).current_round() is none }
 
   // Two out of three aren't enough: after a conflict, no one step makes the need firm.
   claim every need: Need {

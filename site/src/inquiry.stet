@@ -37,8 +37,27 @@ spec fn times_said(rounds: [Round], wish: Wish) -> Int {
     + rounds.count(round => round.second is some(second) and second.wish() == wish)
 }
 
+pub spec fn are_four_refusals(a: Reply, b: Reply, c: Reply, d: Reply) -> Bool {
+  (w, x, y, z) = (a.question.way, b.question.way, c.question.way, d.question.way)
+  are_four_ways = w != x and w != y and w != z and x != y and x != z and y != z
+  are_four_ways
+    and a.wish() == :alone
+    and b.wish() == :alone
+    and c.wish() == :alone
+    and d.wish() == :alone
+}
+
+pub spec fn Inquiry.has_four_refusals(self) -> Bool {
+  @rounds.size == @set_aside + 2
+    and @rounds[@set_aside].second is some(second)
+    and @rounds[@set_aside + 1].second is some(fourth)
+    and are_four_refusals(@rounds[@set_aside].first, second, @rounds[@set_aside + 1].first, fourth)
+}
+
 // Whether the replies since the fresh start are four that say "on my own", in four ways.
 pub fn Inquiry.is_declined_four_times(self) -> Bool {
+  claim if result { @has_four_refusals() }
+
   [one, other] = @rounds[@set_aside..] else return false
   one.confirmed() == :alone
     and other.confirmed() == :alone
@@ -57,6 +76,11 @@ pub fn Inquiry.standing(self) -> Standing {
       and round.first.question.way != second.question.way
       and round.first.question.layout == second.question.layout
       and round.first.tapped != second.tapped
+  }
+
+  // Help is turned down only by two replies that aren't shaky, or by four that agree.
+  claim if result == :firm(:alone) {
+    (@rounds.last() is some(round) and not round.is_shaky) or @has_four_refusals()
   }
 
   // Replies that conflict leave the need open, and so are never taken for a refusal.
@@ -81,6 +105,11 @@ pub fn Inquiry.standing(self) -> Standing {
       result == :firm(wish)
     }
   }
+
+  // What it takes to ask for help has nothing to do with the practice.
+  claim (result == :firm(:help))
+    == (@current_round()?.confirmed() == :help
+      and (for_alone == 0 or @rounds[@set_aside..].any(it => it.has_conflict())))
 
   if @rounds.is_empty() { return :not_asked }
   latest = @current_round() else return :open(:reopened)
@@ -149,6 +178,7 @@ pub fn Inquiry.next_question(self, opening: Opening) -> Question? {
 pub fn Inquiry.add(edit self, opening: Opening, reply: Reply, is_shaky: Bool) -> Bool {
   claim result == (old @next_question(opening) == reply.question)
   claim if not result { identical(self, old self) }
+  claim @set_aside == old @set_aside
   claim if result { @replies() == old @replies() + [reply] }
 
   // A round's style is the one that its questions were really asked in.

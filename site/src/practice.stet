@@ -76,9 +76,9 @@ fn Practices.current(self, now: Moment) -> Practice? {
 
 // Returns none once a current practice has been finished.
 pub fn Practices.due(self, now: Moment) -> Drill? {
-  claim if result is none {
-    @latest_finished() is some(latest) and latest.is_current(now)
-  }
+  claim (result is none)
+    == (@all.last() is some(latest) and latest.is_finished() and latest.is_current(now))
+  claim if result is none { @latest_finished() == @all.last() }
 
   practice = @current(now) else return Drill.all[0]
   if practice.is_finished() { none } else { Drill.all[practice.taps.size] }
@@ -88,6 +88,15 @@ pub fn Practices.due(self, now: Moment) -> Drill? {
 // it.
 pub fn Practices.add(edit self, drill: Drill, tapped: Side?, at: Moment) {
   claim if old @due(at) != drill { identical(self, old self) }
+
+  // A reply carries on the current practice, and begins a new one only if none is current.
+  claim if old @due(at) == drill {
+    if old @all.last() is some(latest) and latest.is_current(at) {
+      @all == (old @all)[..@all.size - 1] + [Practice { ..latest, taps: latest.taps + [tapped] }]
+    } else {
+      @all == old @all + [Practice { began: at, taps: [tapped] }]
+    }
+  }
 
   if @due(at) != drill { return }
   if @current(at) is none { @all.push(Practice { began: at, taps: [] }) }

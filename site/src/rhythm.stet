@@ -111,14 +111,58 @@ pub proof fn others_wait(inquiry: Inquiry, need: Need, other: Need, done: Size, 
   }
 }
 
+// The reply completes the round that's waiting, or else begins a new one.
+spec fn is_added(earlier: Inquiry, later: Inquiry, reply: Reply) -> Bool {
+  size = earlier.rounds.size
+  if earlier.current_round() is some(round) and round.is_waiting() {
+    later.rounds.size == size
+      and (size == 1 or later.rounds[size - 2] == earlier.rounds[size - 2])
+      and later.rounds[size - 1].first == round.first
+      and later.rounds[size - 1].second == reply
+      and reply.question == round.recheck()
+  } else {
+    later.rounds.size == size + 1
+      and (size == 0 or later.rounds[size - 1] == earlier.rounds[size - 1])
+      and later.rounds[size].first == reply
+      and later.rounds[size].second is none
+  }
+}
+
+proof fn tap_keeps_time(
+  earlier: Inquiry,
+  later: Inquiry,
+  reply: Reply,
+  need: Need,
+  done: Size,
+  start: Side,
+) {
+  require is_on_beat(earlier, need, done, start) and comes_up_at(need, done)
+  require later.set_aside == earlier.set_aside and is_added(earlier, later, reply)
+  require reply.tapped == side_at(done, start)
+  claim is_on_beat(later, need, done + 1, start) by {
+    cases Int(need) % 3
+    cases min(done, 12)
+  }
+}
+
 // Gives the tap that this turn calls for.
 pub fn tap(edit form: Form, need: Need, question: Question, done: Size, start: Side, at: Moment) {
   proved require form.own.next_question(need) == question and comes_up_at(need, done)
+  proved require form.own.practices.due(at) is none
   proved require is_on_beat(form.own.inquiry(need), need, done, start)
   claim is_on_beat(form.own.inquiry(need), need, done + 1, start)
   claim every other: Need {
     other == need or form.own.inquiry(other) == (old form).own.inquiry(other)
   }
 
-  form.apply(:me, :reply(need, Reply { question, tapped: side_at(done, start), at }))
+  spec earlier = form.own.inquiry(need)
+  reply = Reply { question, tapped: side_at(done, start), at }
+  form.apply(:me, :reply(need, reply))
+  spec later = form.own.inquiry(need)
+  prove later.set_aside == earlier.set_aside
+  prove is_added(earlier, later, reply) by {
+    cases earlier.current_round() is some(round) and round.is_waiting()
+  }
+
+  proof tap_keeps_time(earlier, later, reply, need, done, start)
 }

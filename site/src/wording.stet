@@ -121,6 +121,9 @@ fn stating_advice(advice: Advice) -> Phrase {
 // How much weight a reader should give to a statement.
 pub fn footing(own: Answers, statement: Statement) -> Str {
   claim result.starts_with("Firm.") == (statement is :own(_, :firm(_)))
+  claim if result == "Firm. I said this four times, in four ways." {
+    statement is :own(need, _) and own.inquiry(need).has_four_refusals()
+  }
 
   if statement is :own(need, :firm(:alone)) and own.inquiry(need).is_declined_four_times() {
     return "Firm. I said this four times, in four ways."
