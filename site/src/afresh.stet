@@ -45,6 +45,7 @@ pub spec fn is_answered(earlier: Inquiry, later: Inquiry, wish: Wish, is_shaky: 
           }
 }
 
+// Gives a reply that's due, and that means `wish`.
 pub fn give(edit form: Form, need: Need, reply: Reply, wish: Wish) {
   proved require form.own.awaits(need, reply) and reply.wish() == wish
   spec earlier = (old form).own.inquiry(need)
@@ -54,13 +55,8 @@ pub fn give(edit form: Form, need: Need, reply: Reply, wish: Wish) {
   form.apply(:me, :reply(need, reply))
   spec later = form.own.inquiry(need)
   spec size = earlier.rounds.size
-  prove later.set_aside == earlier.set_aside
   prove if earlier.current_round() is some(round) and round.is_waiting() {
     later.rounds.size == size
-  }
-
-  prove if earlier.current_round() is some(round) and round.is_waiting() {
-    (size == 1 or later.rounds[size - 2] == earlier.rounds[size - 2])
   }
 
   prove if earlier.current_round() is some(round) and round.is_waiting() {
@@ -94,18 +90,6 @@ pub spec fn has_one_round(inquiry: Inquiry, first: Wish, second: Wish, is_shaky:
     and inquiry.rounds[inquiry.set_aside].is_shaky == is_shaky
 }
 
-pub proof fn two_make_a_round(
-  fresh: Inquiry,
-  one: Inquiry,
-  two: Inquiry,
-  wishes: (Wish, Wish),
-  shaky: (Bool, Bool),
-) {
-  require fresh.current_round() is none
-  require is_answered(fresh, one, wishes.0, shaky.0) and is_answered(one, two, wishes.1, shaky.1)
-  claim has_one_round(two, wishes.0, wishes.1, shaky.0 or shaky.1)
-}
-
 pub proof fn one_round_decides(inquiry: Inquiry, first: Wish, second: Wish, is_shaky: Bool) {
   require has_one_round(inquiry, first, second, is_shaky)
   claim if first != second { inquiry.standing() == :open(:mixed) }
@@ -116,8 +100,6 @@ pub proof fn one_round_decides(inquiry: Inquiry, first: Wish, second: Wish, is_s
   claim if first == :alone and second == :alone and is_shaky {
     inquiry.standing() == :open(:needs_four)
   }
-
-  prove inquiry.rounds[inquiry.set_aside..] == [inquiry.rounds[inquiry.set_aside]]
 }
 
 pub proof fn two_more_are_enough(
@@ -130,6 +112,5 @@ pub proof fn two_more_are_enough(
   require is_answered(two, three, :alone, shaky.1) and is_answered(three, four, :alone, shaky.2)
   claim four.standing() == :firm(:alone)
 
-  one_round_decides(two, :alone, :alone, shaky.0)
   prove if shaky.0 { four.is_declined_four_times() } else { four == two }
 }

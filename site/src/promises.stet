@@ -126,7 +126,6 @@ pub fn answer_twice(
     }
 
   form.apply(:me, :reopen(need))
-  spec fresh = form.own.inquiry(need)
   is_first_shaky = say(edit form, need, first, occasions[0])
   spec after_one = form.own.inquiry(need)
   for (by, step) in between {
@@ -137,13 +136,6 @@ pub fn answer_twice(
 
   is_second_shaky = say(edit form, need, second, occasions[1])
   spec after_two = form.own.inquiry(need)
-  proof afresh.two_make_a_round(
-    fresh,
-    after_one,
-    after_two,
-    (first, second),
-    (is_first_shaky, is_second_shaky),
-  )
   proof afresh.one_round_decides(after_two, first, second, is_first_shaky or is_second_shaky)
   is_first_shaky or is_second_shaky
 }
@@ -155,15 +147,12 @@ pub fn decline_four_times(edit form: Form, need: Need, occasions: [Occasion; 4])
   claim form.own.standing(need) == :firm(:alone)
 
   form.apply(:me, :reopen(need))
-  spec fresh = form.own.inquiry(need)
   first = say(edit form, need, :alone, occasions[0])
-  spec after_one = form.own.inquiry(need)
   second = say(edit form, need, :alone, occasions[1])
   spec after_two = form.own.inquiry(need)
   third = say(edit form, need, :alone, occasions[2])
   spec after_three = form.own.inquiry(need)
   fourth = say(edit form, need, :alone, occasions[3])
-  proof afresh.two_make_a_round(fresh, after_one, after_two, (:alone, :alone), (first, second))
   proof afresh.two_more_are_enough(
     after_two,
     after_three,

@@ -139,10 +139,7 @@ proof fn tap_keeps_time(
   require is_on_beat(earlier, need, done, start) and comes_up_at(need, done)
   require later.set_aside == earlier.set_aside and is_added(earlier, later, reply)
   require reply.tapped == side_at(done, start)
-  claim is_on_beat(later, need, done + 1, start) by {
-    cases Int(need) % 3
-    cases min(done, 12)
-  }
+  claim is_on_beat(later, need, done + 1, start)
 }
 
 // Gives the tap that this turn calls for.
