@@ -143,3 +143,27 @@ test "two needs that are asked again take turns too, whatever the third one hold
   expect asked.size == 8
   for i in 1..asked.size { expect asked[i] != asked[i - 1] }
 }
+
+test "after a miss, each on my own takes two more questions, and help takes none" (topic: Topic) {
+  wishes = Map.of(topic.needs(), need => (need, Wish.all[each(0..2)]))
+  var answers = Answers(), asked = List<Need>()
+  missed = Drill.all[each(0..4)]
+  for drill in Drill.all {
+    answers.add_practice_reply(
+      drill,
+      if drill == missed { none } else { drill.expected },
+      Clock.now(),
+    )
+  }
+
+  while answers.prompts(topic).first() is some(:about(need, question)) {
+    tapped = Side.all.first_where(side => question.wish_at(side) == wishes[need])
+    expect answers.add_reply(need, Reply { question, tapped, at: Clock.now() })
+    asked.push(need)
+  }
+
+  for need, wish in wishes {
+    expect answers.standing(need) == :firm(wish)
+    expect asked.count(it => it == need) == if wish == :help { 2 } else { 4 }
+  }
+}
