@@ -74,9 +74,28 @@ so. Replies that earlier versions saved aren't shaky.
 - Proved: after any series of steps, a need is firm only if the person gave that answer twice, to two
   kinds of question. Their reply to a question that's due is always recorded, and no later step loses
   it. A need that's started afresh and answered the same way twice is firm, even with helpers' steps
-  or other needs in between. A need's questions stop only when it's firm, or after two rounds.
+  or other needs in between, unless that's a shaky "on my own". A need's questions stop only when it's
+  firm, or after two rounds.
 - Only tested: that a tap becomes the reply that its label says, that Skip records nothing, and that
   the kinds of question have different words and the right drawings.
+
+**Help is turned down only by two answers that aren't shaky, or by four.**
+- Proved: a firm "on my own" rests on a round that isn't shaky, or on four replies that agree, in four
+  kinds of question. A reply makes its round shaky just if the latest finished practice has a miss, and
+  no later step undoes that. Four from a fresh start are always enough, however the practices go. Only
+  those four are worded "four times", and a firm answer's first remark says if its last round is shaky.
+- Only tested: what a need reads when its second round doesn't settle it, that a miss on a yes or a no
+  brings the guided style, and that replies from an earlier version aren't shaky.
+
+**A practice comes first, and changes no answer.**
+- Proved: a reply about a need is recorded only when the latest practice is finished, and began less
+  than 12 hours away by the device's clock. Until that runs out it can't be retaken, and no step of a
+  helper's touches it. A practice changes no answer and no How often. Whether a need's replies make a
+  firm wish for help doesn't depend on their being shaky, and two from a fresh start always do.
+- Proved: only the four expected taps get through a practice without a miss, so one position never
+  does, and nor does tapping by turns.
+- Only tested: the practice's words, drawings and sides, that Skip counts as a miss, when the page shows
+  it, that erasing removes it, and its lines in the request's notes.
 
 **One position confirms nothing.**
 - Proved: a need never becomes firm while all of the person's replies about it are in one position,
@@ -87,9 +106,9 @@ so. Replies that earlier versions saved aren't shaky.
 **Tapping by turns confirms nothing in a new topic.**
 - Proved: in a topic with no replies yet, answered straight through with no Skip or Not sure, tapping
   the first side and the second by turns makes no need firm at any point. That holds from either side,
-  whatever the other topics hold.
+  whatever the other topics hold, and however any practice went.
 - Only tested: that the page shows the questions in that order, and that any mix of wishes is still
-  firm after six questions, with no two in a row about one need.
+  firm after six questions, with no two in a row about one need. A shaky "on my own" takes two more.
 - The limits: a need that's asked again by itself can't tell a rhythm from an answer, and a Skip or a
   Not sure can put the turns out of step. A rhythm may still keep each statement in the review, which
   confirms nothing.
@@ -147,6 +166,7 @@ so. Replies that earlier versions saved aren't shaky.
   under the top buttons while Read aloud is on, and covers and moves nothing, at four window sizes.
 - The few lines that copy the browser's list and hand it the words were tried by hand, in Chromium with
   made-up voices and with no speech at all. The page has to take the browser's word for where a voice is.
+- Also only tested: that Say it again covers no words of a question or of the review, at three window sizes.
 
 **Where the proofs stop.** They begin at the steps that a screen hands over, and end at the request's
 statements and words. No proof says what's drawn. Those about the sitting and the voice rest on Stet's
@@ -160,22 +180,22 @@ compiler refuses code that makes a web request, or loads a picture or the like b
 check what's given to the voice, but nobody has listened to it. They also check that each topic and each
 need has its own drawing on every screen.
 
-The rules are in site/src, in questions, rounds, inquiry, answers, form, request and sitting, and
-promises.stet states them for a whole form, with one long proof in rhythm.stet. package.stet and
-app.stet limit which code may write the form or speak. The views are in site/src/screens and
-site/src/symbols.
+The rules are in site/src, in questions, practice, rounds, inquiry, answers, form, request and sitting,
+and promises.stet states them for a whole form, with its long proofs in rhythm.stet and afresh.stet.
+package.stet and app.stet limit which code may write the form or speak. The views are in
+site/src/screens and site/src/symbols.
 
 ## Where the brief was silent
 
 The owner has accepted all of these.
 
-- **Can someone decline help after a conflict?** Yes, but only by two new answers that agree. Two out
-  of three aren't enough, even with a Not sure between them, and the request says that earlier answers
-  were different.
+- **Can someone decline help after a conflict?** Yes, but only by two new answers that agree, and
+  aren't shaky. Two out of three aren't enough, even with a Not sure between them, and the request says
+  that earlier answers were different.
 - **There's no third round,** even if the first conflict comes in the second. Questions are tiring, and
   Ask again offers another style.
-- **Two answers can agree by chance.** Tapping at random can make a need firm. The review is a chance
-  to catch that, and Show each reply lets a reader judge for themselves.
+- **Two answers can agree by chance.** Tapping at random can make a need firm. The practice makes that
+  rarer for "on my own", the review is a chance to catch it, and Show each reply lets a reader judge.
 - **How often** is a detail. It's asked once, only where help is firmly wanted, and is never called firm.
   It goes for good with the topic's last firm wish for help, and is asked afresh with the next.
 - **Change it** reopens an answer, and never turns it into its opposite. The person reviews a helper's
@@ -204,6 +224,9 @@ The owner hasn't yet seen these, about the practice.
   or more ahead. So a small correction brings no retake, and a wrong year doesn't make one last.
 - **One shaky "on my own" reads "It needs a second answer.",** as any single reply does. The third and
   fourth questions come under "Once more, to be sure.", since nothing has gone wrong.
+- **An earlier version of the page shouldn't be given the form again,** by a rollback or an old tab. Its
+  next save would drop the practices and forget which replies were shaky, and it can't read a form in
+  which "It needs four answers." has been reviewed.
 
 It uses Stet's look, icons and dialog. It leaves out toasts, because a notice that fades may be gone
 before it's been read, and extra/undo, because taking back the reply that conflicted would let a
