@@ -200,3 +200,11 @@ test "the remark goes by a firm answer's last two replies, and comes first" {
     == ["I want help calling family.", "I want to call the doctor on my own."]
   expect remarks(sheet) == ["{missed} Some earlier answers were different. {unchecked}", unchecked]
 }
+
+test "two practices on one day are both noted, even if they read the same" {
+  answer(open_topic("Calls"), ["Yes"])
+  sheet = request()
+  wait(13h)
+  _ = open_topic("Calls")
+  expect notes(sheet)[1..] == [note(1, 2, 2), note(1, 2, 2)]
+}

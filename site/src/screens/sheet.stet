@@ -66,7 +66,7 @@ view Sheet(shows_replies: Bool) {
       <section>
         <h2>{request.notes_title}</h2>
         <ul class="notes">
-          for note in @notes { <li>{note}</li> }
+          for i, note in @notes key i { <li>{note}</li> }
         </ul>
       </section>
     }
