@@ -214,9 +214,6 @@ The owner has accepted all of these.
   version saved is moved there at its next save, and that version can't see it afterward. Erasing is
   under For family and helpers, and is asked twice.
 - The page is in English, and is always dark on light.
-
-The owner hasn't yet seen these, about the practice.
-
 - **An unfinished practice starts again** once its 12 hours are up, and then counts for nothing.
 - **If the 12 hours end while a question about a need is showing,** a practice takes its place, and the
   question comes back afterward.
