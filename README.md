@@ -7,6 +7,15 @@ answers apart from uncertain ones. It's a page with no server, and the answers s
 It's written in Stet, whose pages are experimental. It has been tried only in Chromium, and not yet
 by people with aphasia or their therapists. It isn't a clinical assessment.
 
+## A question for the owner
+
+**Should a topic that isn't settled read "no help wanted" in the short copy?** The ticket gives those
+words to any topic that has a reply and no help to list. That takes in replies that conflict, a Not sure,
+a single or shaky "on my own", an answer that's been reopened, and needs that were skipped. But a conflict
+is never a refusal, and help is turned down only by answers that agree. So those rules are kept: it's
+"no help wanted" only if all three needs are firmly "on my own", and otherwise "not settled yet". The
+owner hasn't yet seen those words.
+
 ## Using it
 
 1. Pick any topic, and say who is answering. Four practice questions come first.
@@ -14,6 +23,7 @@ by people with aphasia or their therapists. It isn't a clinical assessment.
    questions. Stop whenever you like, since each answer is saved.
 3. Check my request shows one statement at a time, to keep or to change.
 4. See my request has the sheet to print or copy. It's marked as a draft until it has all been checked.
+   Copy short gives five lines of it, for a text message.
 
 To work on it:
 
@@ -67,6 +77,29 @@ so. Replies that earlier versions saved aren't shaky.
   fresh start, a second follows, and four replies that agree are firm. Otherwise the need is not settled.
 - A firm answer's first remark says so if either of its last two replies is shaky, and the request's
   notes end with the last three finished practices.
+
+## The short copy
+
+Copy short works whoever is answering, or if nobody is, and has the same notices as Copy. It copies:
+
+    Support request from Ann (draft)
+    Shopping: help buying food and carrying bags (once a week).
+    Calls: no help wanted.
+    Outings: not answered yet.
+    Ask me for my full request.
+
+The title has "(draft)" while the request is a draft. A topic's line is the first of these that fits.
+
+| The topic has | Its line |
+|-|-|
+| Needs in "Help I want" | Lists just those, in that order, with How often unless there's none or it's Not sure |
+| No reply from the person about any need | "not answered yet." |
+| All three needs firmly "on my own" | "no help wanted." |
+| Anything else | "not settled yet." |
+
+Helpers' answers, remarks, notes and how often something was said are left to the full request. So are
+the other needs of a topic that lists some help, whether they're settled or not. Making a copy changes
+nothing in the form, and sends nothing anywhere.
 
 ## The rules, and what's proved
 
