@@ -1,0 +1,80 @@
+import ./helpers { practiced_form }
+import ./practice { Drill }
+import ./questions { Reply, Wish, opposite }
+
+// Gives each of these to the question that's due about a need. None is Not sure.
+fn say(edit form: Form, need: Need, wishes: [Wish?]) {
+  for wish in wishes {
+    question = form.own.next_question(need) else panic("no question is due")
+    tapped =
+      wish.map(it => if it == :help { question.help_side } else { opposite(question.help_side) })
+    form.apply(:me, :reply(need, Reply { question, tapped, at: Clock.now() }))
+  }
+}
+
+fn settle(edit form: Form, needs: [Need], wish: Wish) {
+  for need in needs { say(edit form, need, [wish, wish]) }
+}
+
+fn calls_line(form: Form) -> Text { as_text(form, "").lines()[2] }
+
+test "needs are listed in the request's order, whichever was answered first" {
+  var form = practiced_form()
+  settle(edit form, [:friends, :bus, :ringing, :paying, :bags, :food], :help)
+  form.apply(:me, :set_pace(:shopping, :some_days))
+  form.apply(:me, :set_pace(:calls, :unsure))
+  expect as_text(form, " Ada ") == """
+    Support request from Ada (draft)
+    Shopping: help buying food, carrying bags and paying (some days).
+    Calls: help answering the phone.
+    Outings: help taking the bus and visiting friends.
+    Ask me for my full request.
+    """
+}
+
+test "a need that isn't settled is never a no, whatever the topic's other needs are" {
+  cases: List<List<Wish?>> = [
+    [:help], [:alone], [none], [none, none], [:alone, none], [:help, :alone], [:alone, :help],
+    [:help, :alone, :alone], [:help, :alone, :alone, :help],
+  ]
+
+  var form = practiced_form()
+  if each(true, false) { settle(edit form, [:doctor, :ringing], :alone) }
+  say(edit form, :family, cases[each(0..9)])
+  expect calls_line(form) == "Calls: not settled yet."
+}
+
+test "a need that was skipped or reopened isn't a no" {
+  var form = practiced_form()
+  settle(edit form, [:doctor, :family], :alone)
+  expect calls_line(form) == "Calls: not settled yet."
+  settle(edit form, [:ringing], :alone)
+  expect calls_line(form) == "Calls: no help wanted."
+  for need in Topic.calls.needs() {
+    form.apply(:me, :reopen(need))
+    expect calls_line(form) == "Calls: not settled yet."
+  }
+}
+
+test "after a miss, no help wanted takes four answers about each need" {
+  var form = Form()
+  for drill in Drill.all { form.apply(:me, :practice(drill, none, Clock.now())) }
+  settle(edit form, Topic.calls.needs(), :alone)
+  for need in Topic.calls.needs() {
+    expect calls_line(form) == "Calls: not settled yet."
+    settle(edit form, [need], :alone)
+  }
+
+  expect calls_line(form) == "Calls: no help wanted."
+}
+
+test "only firm help is listed, and How often goes with the last of it" {
+  var form = practiced_form()
+  settle(edit form, [:family], :help)
+  say(edit form, :doctor, [:help])
+  say(edit form, :ringing, [:alone, :help])
+  form.apply(:me, :set_pace(:calls, :daily))
+  expect calls_line(form) == "Calls: help calling family (every day)."
+  form.apply(:me, :reopen(:family))
+  expect calls_line(form) == "Calls: not settled yet."
+}
