@@ -9,7 +9,7 @@ import ./needs { Topic }
 import ./screens/home { Home }
 import ./screens/rest { RestScreen }
 import ./screens/review { ReviewScreen }
-import ./screens/sheet { RequestScreen }
+import ./screens/sheet { BrowserCopier, Copier, RequestScreen }
 import ./screens/topic { TopicScreen }
 import ./screens/who { WhoScreen }
 import ./sitting { BrowserClock, WallClock }
@@ -24,7 +24,7 @@ claim never uses Storage.set except [saved.apply, saved.set_name, saved.erase, v
 // No word goes to a voice that isn't on the device.
 claim before Speaker.say(_, reader) { reader.is_on_device }
 
-with Speaker = BrowserSpeaker {}, WallClock = BrowserClock {}
+with Speaker = BrowserSpeaker {}, WallClock = BrowserClock {}, Copier = BrowserCopier {}
 
 view Page() {
   live screen = router.query("screen") else "home"

@@ -30,6 +30,10 @@ pub view About() {
         " You may read a question out. To say what you think, answer as a helper, and it's shown under your name."
       </li>
       <li>
+        <b>"Copy short is for a text message."</b>
+        " It copies five lines, with the help that's firmly wanted. Helpers' answers, notes and anything that isn't settled are in the full request."
+      </li>
+      <li>
         <b>"Nothing is sent."</b>
         " The answers stay in this browser. Print or copy the request, and give it to whoever arranges support."
       </li>

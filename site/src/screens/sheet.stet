@@ -6,9 +6,23 @@ import ../needs { Need }
 import ../questions { Layout, Reply, Side }
 import ../request { Part }
 import ../saved
+import ../short_copy
 import ../statements { Statement }
 import ../wording { asking, choice_label }
 import ./review { NothingYet }
+
+// The clipboard. It's a port of our own so that a test can have it refuse.
+pub port Copier {
+  write(text: Str) within forever -> copied | refused
+}
+
+pub data BrowserCopier {}
+
+pub BrowserCopier is Copier {
+  fn write(self, text: Str) -> Copier.write {
+    if await Clipboard.write(text) { :copied } else { :refused }
+  }
+}
 
 pub view RequestScreen() {
   var shows_replies = false
@@ -25,10 +39,10 @@ pub view RequestScreen() {
 view Tools(edit shows_replies: Bool) {
   var notice = ""
 
-  action copy_text() {
+  action copy_text(text: Text) {
     restart if running
 
-    is_copied = await Clipboard.write(request.as_text(saved.form, saved.name))
+    is_copied = await Copier.write(text) is :copied
     @notice = if is_copied { "Copied." } else { "This browser would not copy it. Try Print." }
     await sleep(15s)
     @notice = ""
@@ -40,7 +54,12 @@ view Tools(edit shows_replies: Bool) {
       <input maxlength="60" value={saved.name} on.input={saved.set_name(value)}/>
     </label>
     <button on.click={Window.print()}><Icon name={icons.printer}/>"Print"</button>
-    <button on.click={copy_text()}><Icon name={icons.files}/>"Copy"</button>
+    <button on.click={copy_text(request.as_text(saved.form, saved.name))}>
+      <Icon name={icons.files}/>"Copy"
+    </button>
+    <button on.click={copy_text(short_copy.as_text(saved.form, saved.name))}>
+      <Icon name={icons.message_square_text}/>"Copy short"
+    </button>
     <label class="tick">
       <input type="checkbox" checked={edit @shows_replies}/>"Show each reply"
     </label>

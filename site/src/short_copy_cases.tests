@@ -1,0 +1,205 @@
+// Whole visits, from the practice to the short copy.
+import test_tabs { BrowserTab, css, open_tab, wait }
+import ./helpers { answer, be_helper, choices, hand_over, heading, open_topic }
+import ./needs { Need }
+import ./screens/sheet { Copier }
+
+with test_tabs
+
+// Answers this many questions, wanting help with just these needs.
+fn want(tab: BrowserTab, wanted: [Need], questions: Int = 6) {
+  for _ in 0..questions {
+    words = heading(tab).lower_ascii()
+    wants_help = wanted.any(need => words.contains(need.doing) or words.contains(need.verb))
+    label = choices(tab).first_where(it => {
+      wants_help
+        == (it is "Yes" | "With a helper" | "with help" | "Help, please" | "Me and a helper")
+    })
+
+    answer(tab, [label else panic("no choice fits")])
+  }
+}
+
+fn go_to(tab: BrowserTab, screen: Str) {
+  tab.click("Home")
+  tab.click(screen)
+}
+
+fn copy_short(tab: BrowserTab) -> List<Text> {
+  if not tab.is_visible("Copy short") { go_to(tab, "See my request") }
+  tab.set_clipboard("")
+  tab.click("Copy short")
+  expect tab.is_visible("Copied.")
+  (tab.copied() else "").split('\n').list().map(line => Text(line))
+}
+
+fn open_anns_request() -> BrowserTab {
+  tab = open_topic("Shopping")
+  want(tab, [:food, :bags])
+  answer(tab, ["Once a week"])
+  go_to(tab, "Calls")
+  want(tab, [])
+  go_to(tab, "See my request")
+  tab.type("My name", "Ann")
+  tab
+}
+
+const anns_lines: List<Text> = [
+  "Support request from Ann (draft)",
+  "Shopping: help buying food and carrying bags (once a week).",
+  "Calls: no help wanted.",
+  "Outings: not answered yet.",
+  "Ask me for my full request.",
+]
+
+test "Copy short copies five lines, with no line break after the last" {
+  expect copy_short(open_anns_request()) == anns_lines
+}
+
+test "the title follows the review and the name, and Copy gives what it did before" {
+  tab = open_anns_request()
+  tab.click("Check my request")
+  answer(tab, List.filled(6, Text("Keep it")))
+  expect copy_short(tab) == anns_lines
+  tab.click("Check my request")
+  answer(tab, ["Keep it"])
+  expect copy_short(tab) == [Text("Support request from Ann")] + anns_lines[1..]
+
+  tab.type("My name", "")
+  tab.click("Copy")
+  full = tab.copied() else ""
+  expect full.contains("\nHelp I want. These answers are firm.\n")
+  expect copy_short(tab) == [Text("My support request")] + anns_lines[1..]
+  tab.click("Copy")
+  expect tab.copied() == full
+}
+
+test "topics keep their order, and a How often that's Not sure or skipped is left out" {
+  tab = open_topic("Outings")
+  want(tab, [:bus, :walk, :friends])
+  answer(tab, ["Every day"])
+  go_to(tab, "Calls")
+  want(tab, [:ringing])
+  expect heading(tab) == "How often do you want help with calls?"
+  answer(tab, [each("Not sure", "Skip")])
+  expect copy_short(tab)[1..4] == [
+    "Shopping: not answered yet.",
+    "Calls: help answering the phone.",
+    "Outings: help taking the bus, going for a walk and visiting friends (every day).",
+  ]
+}
+
+test "a new How often makes it a draft again" {
+  tab = open_topic("Shopping")
+  want(tab, [:paying])
+  answer(tab, ["Some days"])
+  go_to(tab, "Check my request")
+  answer(tab, List.filled(4, Text("Keep it")))
+  expect copy_short(tab)[..2] == ["My support request", "Shopping: help paying (some days)."]
+  go_to(tab, "Shopping")
+  tab.click("Ask again about how often")
+  answer(tab, ["Every day"])
+  expect copy_short(tab)[..2]
+    == ["My support request (draft)", "Shopping: help paying (every day)."]
+}
+
+test "a helper's answers are left out, and it works for a helper or for nobody" {
+  tab = open_topic("Shopping")
+  want(tab, [:food])
+  answer(tab, ["Once a week"])
+  hand_over(tab)
+  be_helper(tab, "Sam")
+  go_to(tab, "Shopping")
+  tab.click("Carrying bags: Needs help")
+  go_to(tab, "Outings")
+  tab.click("Taking the bus: Needs help")
+  lines = copy_short(tab)
+  expect tab.texts(css(".who span")) == ["Helper: Sam"]
+  expect lines == [
+    "My support request (draft)",
+    "Shopping: help buying food (once a week).",
+    "Calls: not answered yet.",
+    "Outings: not answered yet.",
+    "Ask me for my full request.",
+  ]
+
+  tab.reload()
+  expect copy_short(tab) == lines and tab.count(css(".who")) == 0
+}
+
+test "help that's turned down by four answers reads the same, with nothing about the practice" {
+  tab = open_topic("Calls", practice: ["Yes", "Yes", "Food", "Bus"])
+  want(tab, [], questions: 12)
+  expect heading(tab) == "Calls. Thank you."
+  expect copy_short(tab) == [
+    "My support request (draft)",
+    "Shopping: not answered yet.",
+    "Calls: no help wanted.",
+    "Outings: not answered yet.",
+    "Ask me for my full request.",
+  ]
+}
+
+test "tapping one position throughout doesn't read as no help wanted" {
+  position = css(each(".choice:first-child", ".choice:last-child"))
+  tab = open_topic("Calls")
+  answer(tab, List.filled(12, position))
+  expect copy_short(tab)[2] == "Calls: not settled yet."
+}
+
+test "it has what another tab has just changed, and changes nothing itself" {
+  tab = open_anns_request()
+  expect copy_short(tab) == anns_lines
+  other = open_topic("Shopping", practice: [])
+  other.click("Ask again about buying food")
+  stored = tab.stored(:unsent, "support-request") else panic("nothing is saved")
+  screen = tab.texts(css("article"))
+  expect copy_short(tab)[1] == "Shopping: help carrying bags (once a week)."
+  expect tab.stored(:unsent, "support-request") == stored and tab.texts(css("article")) == screen
+}
+
+test "the two buttons share a notice, which lasts from the later tap" {
+  tab = open_anns_request()
+  tab.click("Copy")
+  wait(10s)
+  tab.click("Copy short")
+  wait(14s)
+  expect tab.is_visible("Copied.")
+  wait(2s)
+  expect not tab.is_visible("Copied.")
+}
+
+type RefusingCopier {}
+
+RefusingCopier is Copier {
+  fn write(self, _text: Str) -> Copier.write { :refused }
+}
+
+test "a browser that refuses to copy brings the same notice" with Copier = RefusingCopier {} {
+  tab = open_anns_request()
+  tab.click(each("Copy short", "Copy"))
+  expect tab.texts(css(".tools [role=status]")) == ["This browser would not copy it. Try Print."]
+}
+
+test "the button is seen whole, covers nothing, and isn't printed" {
+  set_time_limit(120s)
+  (width, height) = each((320, 568), (1280, 720))
+  tab = open_anns_request()
+  tab.resize(width, height)
+  go_to(tab, "See my request")
+  button = tab.bounding_box("Copy short")
+  expect button.x >= 0.0 and button.x + button.width <= F64(width)
+  expect button.y >= 0.0 and button.y + button.height <= F64(height)
+  boxes = tab.bounding_boxes(css(".bar, .tools > *, article"))
+  expect boxes.filter(box => box.overlaps(button)) == [button]
+  expect not tab.overflows_horizontally(css("html"))
+  expect tab.texts(css(".tools button")) == ["Print", "Copy", "Copy short"]
+  tab.set_printing(true)
+  expect not tab.is_visible("Copy short")
+}
+
+test "helpers are told about it" {
+  tab = open_tab("/")
+  tab.click("For family and helpers")
+  expect tab.has_text(css("details"), "Copy short is for a text message.")
+}
