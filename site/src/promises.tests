@@ -124,7 +124,7 @@ fn tap(tab: BrowserTab, need: Need, meaning: Meaning) {
 data Model {
   needs: Map<Need, ModelNeed> = Map(),
   advice: Map<(Helper, Need), Wish> = Map(),
-  how_often: Text? = none,
+  how_often: Pace? = none,
   has_miss: Bool,
 }
 
@@ -201,7 +201,11 @@ fn say_how_often(tab: BrowserTab, edit model: Model, topic: Topic, pace: Pace) {
   if not model.wants_help() { return }
   if model.how_often is not none { tab.click("Ask again about how often") }
   answer(tab, [pace.label])
-  model.how_often = if pace == :unsure {
+  model.how_often = pace
+}
+
+fn how_often_words(topic: Topic, pace: Pace) -> Text {
+  if pace == :unsure {
     "I am not sure how often I want help with {topic.name}."
   } else {
     "Help with {topic.name}: {pace.label.lower_ascii()}."
@@ -209,7 +213,7 @@ fn say_how_often(tab: BrowserTab, edit model: Model, topic: Topic, pace: Pace) {
 }
 
 // Each line of the request, after the name of its part, in any order.
-fn Model.lines(self) -> List<(Text, Text)> {
+fn Model.lines(self, topic: Topic) -> List<(Text, Text)> {
   own = @needs.map((need, it) => (Text(it.part()), it.words(need)))
   advice = @advice.map((key, wish) => {
     (helper, need) = key
@@ -219,13 +223,32 @@ fn Model.lines(self) -> List<(Text, Text)> {
   })
 
   var lines = own + advice
-  if @how_often is some(words) { lines.push(("pace", words)) }
+  if @how_often is some(pace) { lines.push(("pace", how_often_words(topic, pace))) }
   lines.sorted()
 }
 
-fn expect_request(tab: BrowserTab, model: Model) {
+// What the short copy says of the topic that's being answered.
+fn Model.short_words(self, topic: Topic) -> Text {
+  if @needs.is_empty() { return "not answered yet" }
+  wanted = topic.needs().filter(need => @needs.get(need)?.part() == "help")
+  if wanted.is_empty() {
+    is_declined = @needs.count((_, it) => it.part() == "alone") == 3
+    return if is_declined { "no help wanted" } else { "not settled yet" }
+  }
+
+  var words = "help"
+  for i, need in wanted {
+    joint = if i == 0 { "" } else if i == wanted.size - 1 { " and" } else { "," }
+    words.add("{joint} {need.doing}")
+  }
+
+  if @how_often is some(pace) and pace != :unsure { words.add(" ({pace.label.lower_ascii()})") }
+  words
+}
+
+fn expect_request(tab: BrowserTab, model: Model, topic: Topic) {
   tab.click("Home")
-  if model.lines().is_empty() {
+  if model.lines(topic).is_empty() {
     expect not tab.is_visible("See my request")
     return
   }
@@ -235,7 +258,15 @@ fn expect_request(tab: BrowserTab, model: Model) {
     tab.texts(css(".part-{part} .says")).map(words => (Text(part), words))
   })
 
-  expect shown.sorted() == model.lines()
+  expect shown.sorted() == model.lines(topic)
+
+  tab.click("Copy short")
+  draft = if tab.texts(css(".checked p"))[0].starts_with("Draft.") { " (draft)" } else { "" }
+  topics = Topic.all.map(it => {
+    "{it.label}: {if it == topic { model.short_words(topic) } else { "not answered yet" }}.\n"
+  })
+
+  expect tab.copied() == "My support request{draft}\n{topics.join("")}Ask me for my full request."
 
   tab.click("Copy")
   copied = (tab.copied() else "").lines().filter(line => line.ends_with(")"))
@@ -260,7 +291,7 @@ fn compare(topic: Topic, actions: [Action], has_miss: Bool = false) {
   var model = Model { has_miss }
   for action in actions {
     act(tab, edit model, topic, action)
-    expect_request(tab, model)
+    expect_request(tab, model, topic)
   }
 }
 
@@ -303,4 +334,18 @@ test "a shaky on my own takes four answers, whatever the next practice shows" {
   ]
   for _ in 0..2 { actions.push(:say(:first, Meaning.all[each(0..3)])) }
   compare(:calls, actions, has_miss: true)
+}
+
+// Random actions never answer a topic's middle need, which its line in the short copy depends on.
+test "the short copy follows all three needs of a topic" {
+  set_time_limit(120s)
+  tab = open_topic("Outings")
+  var model = Model { has_miss: false }
+  for need in Topic.outings.needs() {
+    meanings: List<Meaning> = each([:help, :help], [:alone, :alone], [:alone, :help])
+    hand_over(tab)
+    say_each(tab, edit model, need, meanings)
+  }
+
+  expect_request(tab, model, :outings)
 }
