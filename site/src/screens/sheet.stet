@@ -42,6 +42,9 @@ view Tools(edit shows_replies: Bool) {
   action copy_text(text: Text) {
     restart if running
 
+    // The form is changed only through storage, so a copy leaves it as it was.
+    claim never uses Storage
+
     is_copied = await Copier.write(text) is :copied
     @notice = if is_copied { "Copied." } else { "This browser would not copy it. Try Print." }
     await sleep(15s)
