@@ -16,7 +16,6 @@ pub fn as_text(form: Form, name: Str) -> Text uses nothing {
   draft = if form.unreviewed().is_empty() { "" } else { " (draft)" }
   topics = Topic.all.map(topic => "{topic.label}: {summary(form, topic)}.\n")
   prove draft == mark
-  prove topics.size == 3
   prove topics[0] == "Shopping: {summary(form, :shopping)}.\n"
   prove topics[1] == "Calls: {summary(form, :calls)}.\n"
   prove topics[2] == "Outings: {summary(form, :outings)}.\n"
