@@ -184,6 +184,17 @@ nothing in the form, and sends nothing anywhere.
 - Only tested: the review's screens, where Keep it and Change it swap sides from each statement to
   the next.
 
+**The short copy asks for the same help as the request, and turns down no more.**
+- Proved: in any form, a topic's line asks for help with just its needs that are in "Help I want". It's
+  "no help wanted" just if all three are firmly "on my own", so never while one's latest round is in
+  conflict, and "not answered yet" just if the person has given no reply about any. The title is
+  followed by "(draft)" just when the request's status says Draft.
+- Checked by the compiler: the code that words it reaches nothing outside the page, and the code that
+  copies it can't touch where the form is kept.
+- Only tested: How often's words, that the order is the request's, and that the button copies this text
+  for the form as it is then, and changes nothing. So are its notices, with a made-up clipboard for the
+  refusal, its place at two window sizes, and that it isn't printed.
+
 **A sitting ends after 30 minutes with no answer.**
 - Proved: a step that comes later than that, by the device's clock, ends the sitting, and one that comes
   sooner is passed on to the form.
@@ -208,14 +219,14 @@ and if two tabs save within about a tenth of a second, the browser may lose one 
 outlast a killed browser was tried by hand, and a test checks only where they're kept.
 
 The order of the questions in other cases, saving, erasing, and the request's other words and notes are
-only tested. One test compares the whole page, from taps to the copied request, with a plain model. The
+only tested. One test compares the whole page, from taps to both copies, with a plain model. The
 compiler refuses code that makes a web request, or loads a picture or the like by its address. The tests
 check what's given to the voice, but nobody has listened to it. They also check that each topic and each
 need has its own drawing on every screen.
 
-The rules are in site/src, in questions, practice, rounds, inquiry, answers, form, request and sitting,
-and promises.stet states them for a whole form, with its long proofs in rhythm.stet and afresh.stet.
-package.stet and app.stet limit which code may write the form or speak. The views are in
+The rules are in site/src, in questions, practice, rounds, inquiry, answers, form, request, short_copy
+and sitting, and promises.stet states them for a whole form, with its long proofs in rhythm.stet and
+afresh.stet. package.stet and app.stet limit which code may write the form or speak. The views are in
 site/src/screens and site/src/symbols.
 
 ## Where the brief was silent
