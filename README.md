@@ -103,28 +103,37 @@ nothing in the form, and sends nothing anywhere.
 
 ## The rules, and what's proved
 
+The proofs cover what's recorded, which answers are firm, and which part of the request each goes in.
+They don't cover what's drawn, printed or saved, or most of the request's words. So it's only tested that
+a firm answer, or what a helper thinks, is worded as what it means, and that Copy gives the whole request.
+
+A *step* is one change to the form, such as a reply, or a *verdict* of Keep it or Change it. A need gets a
+*fresh start* from Ask again or Change it. A *sitting* is one person's turn at answering.
+
 **Two agreeing answers, asked in different ways.**
-- Proved: after any series of steps, a need is firm only if the person gave that answer twice, to two
-  kinds of question. Their reply to a question that's due is always recorded, and no later step loses
-  it. A need that's started afresh and answered the same way twice is firm, even with helpers' steps
-  or other needs in between, unless that's a shaky "on my own". A need's questions stop only when it's
-  firm, or after two rounds.
+- Proved: a need is firm only if the person gave that answer twice, to two kinds of question. If the
+  first two replies after a fresh start agree, that's enough, unless they're a shaky "on my own". Helpers'
+  steps and other needs may come in between.
+- Proved: a reply to the question that's due is always recorded, and no later step loses it. A need's
+  questions stop only when it's firm, or after two rounds.
 - Only tested: that a tap becomes the reply that its label says, that Skip records nothing, and that
   the kinds of question have different words and the right drawings.
 
 **Help is turned down only by two answers that aren't shaky, or by four.**
 - Proved: a firm "on my own" rests on a round that isn't shaky, or on four replies that agree, in four
-  kinds of question. A reply makes its round shaky just if the latest finished practice has a miss, and
-  no later step undoes that. Four from a fresh start are always enough, however the practices go. Only
-  those four are worded "four times", and a firm answer's first remark says if its last round is shaky.
+  kinds of question. Four after a fresh start are always enough, however the practices go, and no other
+  answer is worded "four times".
+- Proved: a round is shaky exactly when one of its replies was given while the latest finished practice
+  had a miss, and it stays so. If a firm answer's last round is shaky, its first remark is "Some practice
+  questions were missed."
 - Only tested: what a need reads when its second round doesn't settle it, that a miss on a yes or a no
   brings the guided style, and that replies from an earlier version aren't shaky.
 
 **A practice comes first, and changes no answer.**
-- Proved: a reply about a need is recorded only when the latest practice is finished, and began less
-  than 12 hours away by the device's clock. Until that runs out it can't be retaken, and no step of a
-  helper's touches it. A practice changes no answer and no How often. Whether a need's replies make a
-  firm wish for help doesn't depend on their being shaky, and two from a fresh start always do.
+- Proved: a reply about a need is recorded only after a finished practice that began within 12 hours,
+  by the device's clock. It can't be retaken in that time, and a helper can't answer it.
+- Proved: a practice changes no answer and no How often. The same replies make a wish for help firm
+  whether they're shaky or not, and two straight after a fresh start always do.
 - Proved: only the four expected taps get through a practice without a miss, so one position never
   does, and nor does tapping by turns.
 - Only tested: the practice's words, drawings and sides, that Skip counts as a miss, when the page shows
@@ -142,53 +151,56 @@ nothing in the form, and sends nothing anywhere.
   whatever the other topics hold, and however any practice went.
 - Only tested: that the page shows the questions in that order, and that any mix of wishes is still
   firm after six questions, with no two in a row about one need. A shaky "on my own" takes two more.
-- The limits: a need that's asked again by itself can't tell a rhythm from an answer, and a Skip or a
-  Not sure can put the turns out of step. A rhythm may still keep each statement in the review, which
-  confirms nothing.
+- The limits: a Skip, a Not sure, or a break such as a Rest can put the turns out of step. Tapping by
+  turns can then make a need firm, even as "on my own", as it can when one need is asked again by itself.
+  It may also keep each statement in the review, which confirms nothing.
 
 **A helper's answers stay the helper's.**
 - Proved: every step is applied as whoever the sitting belongs to, and beginning as a helper never
   begins the person's sitting. A helper's step can't change the person's answers or review a statement.
-  What a helper says is recorded under their name, is listed in the helpers' part of the request and
-  nowhere else, and is worded to begin with "My helper" or "A helper".
+- Proved: what a helper says is recorded under their sitting's name. It's listed only in the helpers'
+  part of the request, and begins "My helper" or "A helper".
 - Checked by the compiler: only `saved.apply` applies a step, and only the sitting may call it. Only
   the screen that asks who is answering may begin a sitting. Nothing else writes where the form is
   kept, but for the code that saves the name, sets Read aloud and erases.
-- Only tested: that nobody is answering while this screen is shown, that it begins the sitting that was
-  picked, that the sitting stays that person's, and that the label is shown and spoken.
+- Only tested: that nobody is answering while the page asks who is, that the sitting goes to whoever was
+  picked, under the name that they typed, and stays theirs, and that the label is shown and spoken.
 - The page has to take people's word for who they are, and anyone can erase the whole form.
 
 **Conflicting replies are never a refusal.**
 - Proved: while a need's latest round is in conflict, the need is not settled, isn't listed as something
   to do alone, and can't be made firm by any one step. If any two replies since its last fresh start
   conflict, it stays not settled until one answer has been given three times. A conflict in its first
-  round is followed by a question of another kind. A need that's not settled is worded "Please ask me
-  about…", and no need that's been answered is left out of the request's parts. A firm answer's remarks
-  say if earlier ones differed.
-- Only tested: that it's drawn with a question mark, in the summary, the first screen, the review and
-  the request, and that it reaches the printout, the copied text and the voice.
+  round is followed by a question of another kind.
+- Proved: every need that's been answered is in the request, and one that's not settled is worded "Please
+  ask me about…". If replies ever differed, a firm answer has the remark "Some earlier answers were
+  different."
+- Only tested: that a need which isn't settled is drawn with a question mark, in the summary, the first
+  screen, the review and the request, and that it reaches the printout, the copied text and the voice.
 
 **An old How often never comes back.**
 - Proved: in any form, even one that an earlier version saved, a How often enters the request only by
-  the person giving it. It's there only while the topic has a firm wish for help, and stays for as long
-  as any does, unless the person changes it. It's due whenever there's such a wish and no How often.
-- Only tested: that the page then asks it with nothing picked, even if it was skipped for an earlier wish.
+  the person giving it. The form keeps it for just as long as the topic has a firm wish for help, unless
+  the person changes it. The question is due whenever there's such a wish and no How often.
+- Only tested: that a How often which the form has kept is listed in the request and its review, and that
+  the page asks for a new one with nothing picked, even if it was skipped for an earlier wish.
 - If an earlier version had already brought one back into the request, it stays, since nothing that's
   saved tells it from a new one.
 
 **The person reviews each statement.**
 - Proved: a verdict on a statement that's in the request is never ignored. Keep it changes no answer,
-  and Change it reopens the need or clears how often. A verdict stands until the person gives another
-  on the same statement, or that statement leaves the request, and no step of a helper's erases an I
-  disagree. The request's status says Draft until every statement has been reviewed.
+  and Change it reopens the need or clears How often. The request says "Draft" until every statement in
+  it has been reviewed.
+- Proved: a verdict stands until the person gives another on the same statement, or that statement leaves
+  the request. A helper's answers can't erase the person's I disagree.
 - Only tested: the review's screens, where Keep it and Change it swap sides from each statement to
   the next.
 
 **The short copy asks for the same help as the request, and turns down no more.**
-- Proved: in any form, a topic's line asks for help with just its needs that are in "Help I want". It's
-  "no help wanted" just if all three are firmly "on my own", so never while one's latest round is in
-  conflict, and "not answered yet" just if the person has given no reply about any. The title is
-  followed by "(draft)" just when the request's status says Draft.
+- Proved: a topic's line asks for help with exactly those of its needs that are in "Help I want". It reads
+  "no help wanted" exactly when all three are firmly "on my own", so never during a conflict. It reads
+  "not answered yet" exactly when the person has given no reply about any.
+- Proved: the title has "(draft)" exactly when the request says "Draft".
 - Checked by the compiler: the code that words it reaches nothing outside the page, and the code that
   copies it can't touch where the form is kept.
 - Only tested: How often's words, that the order is the request's, and that the button copies this text
@@ -196,11 +208,12 @@ nothing in the form, and sends nothing anywhere.
   refusal, its place at two window sizes, and that it isn't printed.
 
 **A sitting ends after 30 minutes with no answer.**
-- Proved: a step that comes later than that, by the device's clock, ends the sitting, and one that comes
-  sooner is passed on to the form.
-- Only tested: that the late step isn't saved, and the timer that ends a sitting which is left alone.
-  That's tried for the person, for helpers with and without a name, and with a clock that jumps as a
-  sleeping device's does. Every page test also checks that the timer is running while anyone is answering.
+- Proved: a step that's timed 30 minutes or more into a pause ends the sitting, and an earlier one is
+  passed on to the form.
+- Only tested: that the pause is timed from the last answer by the device's clock, that the late step
+  isn't saved, and that a sitting which is left alone ends. The tests cover the person, helpers with and
+  without a name, and a clock that jumps as a sleeping device's does. Every page test also checks that
+  the timer is running while anyone is answering.
 
 **No word goes to a voice that isn't on the device.**
 - Proved: every screen gives words only to a voice that's listed as on the device.
@@ -212,14 +225,13 @@ nothing in the form, and sends nothing anywhere.
   made-up voices and with no speech at all. The page has to take the browser's word for where a voice is.
 - Also only tested: that Say it again covers no words of a question or of the review, at three window sizes.
 
-**Where the proofs stop.** They begin at the steps that a screen hands over, and end at the request's
-statements and words. No proof says what's drawn. Those about the sitting and the voice rest on Stet's
-experimental model of a page. None covers saving and loading, or a saved form that's been edited by hand,
-and if two tabs save within about a tenth of a second, the browser may lose one step. That answers
-outlast a killed browser was tried by hand, and a test checks only where they're kept.
+**Other limits.** The proofs about the sitting and the voice rest on Stet's experimental model of a page.
+No proof covers a saved form that's been edited by hand. If two tabs save within about a tenth of a
+second, the browser may lose one step. That answers outlast a killed browser was tried by hand, and a
+test checks only where they're kept.
 
-The order of the questions in other cases, saving, erasing, and the request's other words and notes are
-only tested. One test compares the whole page, from taps to both copies, with a plain model. The
+The order of the questions in other cases, saving, erasing, and the request's notes are only
+tested. One test compares the whole page, from taps to both copies, with a plain model. The
 compiler refuses code that makes a web request, or loads a picture or the like by its address. The tests
 check what's given to the voice, but nobody has listened to it. They also check that each topic and each
 need has its own drawing on every screen.
