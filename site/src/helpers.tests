@@ -1,6 +1,7 @@
 // Steps that the tests share.
 import test_tabs { BrowserTab, css, open_tab, wait }
 import ./form { Form }
+import ./needs { Need }
 import ./practice { Drill }
 
 // A new form, with a practice that has just been finished with no miss.
@@ -49,6 +50,33 @@ pub fn answer(tab: BrowserTab, labels: [Str]) {
     tab.click(label)
     if label != "Skip" { tab.click("Next") }
   }
+}
+
+// Answers this many questions, wanting help with just these needs.
+pub fn want(tab: BrowserTab, wanted: [Need], questions: Int = 6) {
+  for _ in 0..questions {
+    words = heading(tab).lower_ascii()
+    wants_help = wanted.any(need => words.contains(need.doing) or words.contains(need.verb))
+    label = choices(tab).first_where(it => {
+      wants_help
+        == (it is "Yes" | "With a helper" | "with help" | "Help, please" | "Me and a helper")
+    })
+
+    answer(tab, [label else panic("no choice fits")])
+  }
+}
+
+pub fn go_to(tab: BrowserTab, screen: Str) {
+  tab.click("Home")
+  tab.click(screen)
+}
+
+pub fn copy_short(tab: BrowserTab) -> List<Text> {
+  if not tab.is_visible("Copy short") { go_to(tab, "See my request") }
+  tab.set_clipboard("")
+  tab.click("Copy short")
+  expect tab.is_visible("Copied.")
+  (tab.copied() else "").split('\n').list().map(line => Text(line))
 }
 
 // Leaves the first screen open on a form with one statement of each kind, and with the person

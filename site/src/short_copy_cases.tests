@@ -1,37 +1,9 @@
 // Whole visits, from the practice to the short copy.
 import test_tabs { BrowserTab, css, open_tab, wait }
-import ./helpers { answer, be_helper, choices, hand_over, heading, open_topic }
-import ./needs { Need }
+import ./helpers { answer, be_helper, copy_short, go_to, hand_over, heading, open_topic, want }
 import ./screens/sheet { Copier }
 
 with test_tabs
-
-// Answers this many questions, wanting help with just these needs.
-fn want(tab: BrowserTab, wanted: [Need], questions: Int = 6) {
-  for _ in 0..questions {
-    words = heading(tab).lower_ascii()
-    wants_help = wanted.any(need => words.contains(need.doing) or words.contains(need.verb))
-    label = choices(tab).first_where(it => {
-      wants_help
-        == (it is "Yes" | "With a helper" | "with help" | "Help, please" | "Me and a helper")
-    })
-
-    answer(tab, [label else panic("no choice fits")])
-  }
-}
-
-fn go_to(tab: BrowserTab, screen: Str) {
-  tab.click("Home")
-  tab.click(screen)
-}
-
-fn copy_short(tab: BrowserTab) -> List<Text> {
-  if not tab.is_visible("Copy short") { go_to(tab, "See my request") }
-  tab.set_clipboard("")
-  tab.click("Copy short")
-  expect tab.is_visible("Copied.")
-  (tab.copied() else "").split('\n').list().map(line => Text(line))
-}
 
 fn open_anns_request() -> BrowserTab {
   tab = open_topic("Shopping")
@@ -86,6 +58,28 @@ test "topics keep their order, and a How often that's Not sure or skipped is lef
     "Shopping: not answered yet.",
     "Calls: help answering the phone.",
     "Outings: help taking the bus, going for a walk and visiting friends (every day).",
+  ]
+}
+
+test "a conflict beside firm help doesn't read like a need that was turned down" {
+  (first, line) = each(
+    ("Yes", "Shopping: help carrying bags. Not settled: buying food."),
+    ("No", "Shopping: help carrying bags."),
+  )
+
+  tab = open_topic("Shopping")
+  answer(tab, [first, "Yes", "No", "With a helper", "On my own", "On my own"])
+  lines = copy_short(tab)
+  expect lines[1] == line and lines.size == 5
+}
+
+test "needs that were skipped are named after the help and its How often" {
+  tab = open_topic("Outings")
+  answer(tab, ["Yes", "Skip", "Skip", "With a helper", "Once a week"])
+  expect copy_short(tab)[1..4] == [
+    "Shopping: not answered yet.",
+    "Calls: not answered yet.",
+    "Outings: help taking the bus (once a week). Not settled: going for a walk and visiting friends.",
   ]
 }
 
