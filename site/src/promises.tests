@@ -236,13 +236,20 @@ fn Model.short_words(self, topic: Topic) -> Text {
     return if is_declined { "no help wanted" } else { "not settled yet" }
   }
 
-  var words = "help"
-  for i, need in wanted {
-    joint = if i == 0 { "" } else if i == wanted.size - 1 { " and" } else { "," }
+  var words = "help{in_a_row(wanted)}"
+  if @how_often is some(pace) and pace != :unsure { words.add(" ({pace.label.lower_ascii()})") }
+  unsettled = topic.needs().filter(need => @needs.get(need)?.part() is none | some("open"))
+  if not unsettled.is_empty() { words.add(". Not settled:{in_a_row(unsettled)}") }
+  words
+}
+
+fn in_a_row(needs: [Need]) -> Text {
+  var words = ""
+  for i, need in needs {
+    joint = if i == 0 { "" } else if i == needs.size - 1 { " and" } else { "," }
     words.add("{joint} {need.doing}")
   }
 
-  if @how_often is some(pace) and pace != :unsure { words.add(" ({pace.label.lower_ascii()})") }
   words
 }
 

@@ -37,6 +37,13 @@ fn summary(form: Form, topic: Topic) -> Text {
     result == "help {listing(listed)}{how_often(form.own.pace(topic))}"
   }
 
+  // A need that's left out beside some help reads as turned down, so it has to have been.
+  claim if result.starts_with("help ") {
+    every need in topic.needs() {
+      result.contains(need.doing) or form.own.standing(need) == :firm(:alone)
+    }
+  }
+
   // It turns a topic down just if every need in it has been firmly turned down.
   claim (result == "no help wanted")
     == every need in topic.needs() { form.own.standing(need) == :firm(:alone) }
