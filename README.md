@@ -7,15 +7,6 @@ answers apart from uncertain ones. It's a page with no server, and the answers s
 It's written in Stet, whose pages are experimental. It has been tried only in Chromium, and not yet
 by people with aphasia or their therapists. It isn't a clinical assessment.
 
-## A question for the owner
-
-**Should a topic that isn't settled read "no help wanted" in the short copy?** The ticket gives those
-words to any topic that has a reply and no help to list. That takes in replies that conflict, a Not sure,
-a single or shaky "on my own", an answer that's been reopened, and needs that were skipped. But a conflict
-is never a refusal, and help is turned down only by answers that agree. So those rules are kept: it's
-"no help wanted" only if all three needs are firmly "on my own", and otherwise "not settled yet". The
-owner hasn't yet seen those words.
-
 ## Using it
 
 1. Pick any topic, and say who is answering. Four practice questions come first.
@@ -83,7 +74,7 @@ so. Replies that earlier versions saved aren't shaky.
 Copy short works whoever is answering, or if nobody is, and has the same notices as Copy. It copies:
 
     Support request from Ann (draft)
-    Shopping: help buying food and carrying bags (once a week).
+    Shopping: help buying food and carrying bags (once a week). Not settled: paying.
     Calls: no help wanted.
     Outings: not answered yet.
     Ask me for my full request.
@@ -92,14 +83,13 @@ The title has "(draft)" while the request is a draft. A topic's line is the firs
 
 | The topic has | Its line |
 |-|-|
-| Needs in "Help I want" | Lists just those, in that order, with How often unless there's none or it's Not sure |
+| Needs in "Help I want" | Lists just those, in that order, with How often unless there's none or it's Not sure. Then "Not settled:" names its needs that aren't firm, answered or not, if it has any |
 | No reply from the person about any need | "not answered yet." |
 | All three needs firmly "on my own" | "no help wanted." |
 | Anything else | "not settled yet." |
 
-Helpers' answers, remarks, notes and how often something was said are left to the full request. So are
-the other needs of a topic that lists some help, whether they're settled or not. Making a copy changes
-nothing in the form, and sends nothing anywhere.
+Helpers' answers, remarks, notes and how often something was said are left to the full request. Making a
+copy changes nothing in the form, and sends nothing anywhere.
 
 ## The rules, and what's proved
 
@@ -200,6 +190,8 @@ A *step* is one change to the form, such as a reply, or a *verdict* of Keep it o
 - Proved: a topic's line asks for help with exactly those of its needs that are in "Help I want". It reads
   "no help wanted" exactly when all three are firmly "on my own", so never during a conflict. It reads
   "not answered yet" exactly when the person has given no reply about any.
+- Proved: a line that lists help leaves out a need of its topic only if it's firmly "on my own". It ends by
+  naming as not settled exactly those that aren't firm.
 - Proved: the title has "(draft)" exactly when the request says "Draft".
 - Checked by the compiler: the code that words it reaches nothing outside the page, and the code that
   copies it can't touch where the form is kept.
@@ -248,6 +240,8 @@ The owner has accepted all of these.
 - **Can someone decline help after a conflict?** Yes, but only by two new answers that agree, and
   aren't shaky. Two out of three aren't enough, even with a Not sure between them, and the request says
   that earlier answers were different.
+- **A topic with no firm help** reads "no help wanted" in the short copy only if all three needs are firmly
+  "on my own", since a conflict is never a refusal. If it's been begun, it otherwise reads "not settled yet".
 - **There's no third round,** even if the first conflict comes in the second. Questions are tiring, and
   Ask again offers another style.
 - **Two answers can agree by chance.** Tapping at random can make a need firm. The practice makes that

@@ -33,8 +33,13 @@ fn summary(form: Form, topic: Topic) -> Text {
   }
 
   claim result.starts_with("help ") == not listed.is_empty()
+
+  // After the help, it names just those that aren't firm.
+  spec not_firm = topic.needs().filter(need => form.own.standing(need) is :not_asked | :open(_))
   claim if not listed.is_empty() {
-    result == "help {listing(listed)}{how_often(form.own.pace(topic))}"
+    result
+      == "help {listing(listed)}{how_often(form.own.pace(topic))}"
+        + if not_firm.is_empty() { "" } else { ". Not settled: {listing(not_firm)}" }
   }
 
   // A need that's left out beside some help reads as turned down, so it has to have been.
@@ -62,7 +67,10 @@ fn summary(form: Form, topic: Topic) -> Text {
   needs = topic.needs()
   wanted = needs.filter(need => form.own.standing(need) == :firm(:help))
   if not wanted.is_empty() {
-    return "help {listing(wanted)}{how_often(form.own.pace(topic))}"
+    asked_for = "help {listing(wanted)}{how_often(form.own.pace(topic))}"
+    unsettled = needs.filter(need => form.own.standing(need) is not :firm(_))
+    if unsettled.is_empty() { return asked_for }
+    return "{asked_for}. Not settled: {listing(unsettled)}"
   }
 
   if needs.all(need => form.own.standing(need) == :not_asked) { return "not answered yet" }
@@ -83,6 +91,8 @@ fn listing(needs: [Need]) -> Text {
     } else {
       "{names[..names.size - 1].join(", ")} and {names[names.size - 1]}"
     }
+
+  claim every need in needs { result.contains(need.doing) }
 
   match needs {
     [a] => a.doing

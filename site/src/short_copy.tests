@@ -26,8 +26,8 @@ test "needs are listed in the request's order, whichever was answered first" {
   expect as_text(form, " Ada ") == """
     Support request from Ada (draft)
     Shopping: help buying food, carrying bags and paying (some days).
-    Calls: help answering the phone.
-    Outings: help taking the bus and visiting friends.
+    Calls: help answering the phone. Not settled: calling the doctor and calling family.
+    Outings: help taking the bus and visiting friends. Not settled: going for a walk.
     Ask me for my full request.
     """
 }
@@ -68,13 +68,14 @@ test "after a miss, no help wanted takes four answers about each need" {
   expect calls_line(form) == "Calls: no help wanted."
 }
 
-test "only firm help is listed, and How often goes with the last of it" {
+test "only firm help is asked for, and How often goes with the last of it" {
   var form = practiced_form()
   settle(edit form, [:family], :help)
   say(edit form, :doctor, [:help])
   say(edit form, :ringing, [:alone, :help])
   form.apply(:me, :set_pace(:calls, :daily))
-  expect calls_line(form) == "Calls: help calling family (every day)."
+  expect calls_line(form)
+    == "Calls: help calling family (every day). Not settled: calling the doctor and answering the phone."
   form.apply(:me, :reopen(:family))
   expect calls_line(form) == "Calls: not settled yet."
 }

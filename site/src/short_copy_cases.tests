@@ -148,7 +148,8 @@ test "it has what another tab has just changed, and changes nothing itself" {
   other.click("Ask again about buying food")
   stored = tab.stored(:unsent, "support-request") else panic("nothing is saved")
   screen = tab.texts(css("article"))
-  expect copy_short(tab)[1] == "Shopping: help carrying bags (once a week)."
+  expect copy_short(tab)[1]
+    == "Shopping: help carrying bags (once a week). Not settled: buying food."
   expect tab.stored(:unsent, "support-request") == stored and tab.texts(css("article")) == screen
 }
 
@@ -196,4 +197,5 @@ test "helpers are told about it" {
   tab = open_tab("/")
   tab.click("For family and helpers")
   expect tab.has_text(css("details"), "Copy short is for a text message.")
+  expect tab.has_text(css("details"), "also names the topic's needs that aren't settled")
 }

@@ -31,7 +31,7 @@ pub view About() {
       </li>
       <li>
         <b>"Copy short is for a text message."</b>
-        " It copies five lines, with the help that's firmly wanted. Helpers' answers, notes and anything that isn't settled are in the full request."
+        " It copies five lines, with the help that's firmly wanted. A line that lists help also names the topic's needs that aren't settled, and those are not a no. Helpers' answers and notes are in the full request."
       </li>
       <li>
         <b>"Nothing is sent."</b>
