@@ -83,6 +83,11 @@ pub spec fn could_change(step: Step, need: Need) -> Bool {
   }
 }
 
+// Whether a step could take firm help with this need out of the request.
+pub spec fn could_withdraw(step: Step, need: Need) -> Bool {
+  step == :reopen(need) or step == :review(:own(need, :firm(:help)), :change)
+}
+
 spec fn could_change_pace(step: Step, topic: Topic) -> Bool {
   match step {
     :set_pace(about, _) | :review(:pace(about, _), :change) => about == topic
@@ -167,6 +172,13 @@ pub fn Form.apply(edit self, by: Answerer, step: Step) {
   // A need stays as it is until the person answers it, or asks to change it.
   claim every need: Need {
     (by == :me and could_change(step, need)) or @own.inquiry(need) == (old @own).inquiry(need)
+  }
+
+  // No other step takes firm help away, whatever has happened since its screen was drawn.
+  claim every need: Need {
+    if (old @own).standing(need) == :firm(:help) {
+      @own.standing(need) == :firm(:help) or (by == :me and could_withdraw(step, need))
+    }
   }
 
   // Asking to answer again is a fresh start.

@@ -1,6 +1,7 @@
 // Who is answering right now. That's never saved, so each sitting begins by asking.
 import unicode
-import ./form { Answerer, Step }
+import ./form { Answerer, Step, could_withdraw }
+import ./needs { Need }
 import ./saved
 
 // After this long with no answer, someone else may have picked up the device.
@@ -52,6 +53,8 @@ pub fn end() {
 }
 
 pub fn take_step(step: Step) {
+  // Help that took two answers doesn't go on one, whichever screen the step comes from.
+  proved require every need: Need { not could_withdraw(step, need) }
   claim take_step_at(step: step) called
 
   take_step_at(step, WallClock.now())

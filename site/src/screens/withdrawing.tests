@@ -1,6 +1,7 @@
 // Help that took two answers doesn't go on one.
 import test_tabs { BrowserTab, css }
 import ../helpers { answer, copy_short, go_to, heading, open_topic, press_again, want }
+import ../needs { Topic }
 
 with test_tabs
 
@@ -57,4 +58,36 @@ test "a slow second tap on Next, which lands on Ask again, leaves the help and H
   asked = heading(tab)
   expect copy_short(tab)[1] == "Shopping: help carrying bags (every day)."
   expect asked == "Help carrying bags. What now?"
+}
+
+type Move = tap | skip | leave
+type Moves = List<Move> where it.size <= 12
+
+test "one position in the review withdraws no help, whatever comes in between" (
+  topic: Topic,
+  wants_help: [Bool; 3],
+  is_left: Bool,
+  moves: Moves,
+) {
+  set_time_limit(120s)
+  wanted = topic.needs().filter(need => wants_help[Int(need) % 3])
+  tab = open_topic(topic.label)
+  want(tab, wanted)
+  go_to(tab, "Check my request")
+  position = if is_left { ".choice:first-child" } else { ".choice:last-child" }
+  for move in moves {
+    for again in ["Check the rest", "Check again"] {
+      if tab.is_visible(again) { tab.click(again) }
+    }
+
+    match move {
+      :tap => answer(tab, [css(position)])
+      :skip => tab.click("Skip")
+      :leave => go_to(tab, "Check my request")
+    }
+  }
+
+  _ = tap_throughout(tab, position)
+  go_to(tab, "See my request")
+  expect tab.texts(css(".part-help .says")) == wanted.map(need => "I want help {need.doing}.")
 }
