@@ -14,6 +14,9 @@ limits site
   only site/src/sitting may use site/src/saved.apply
   only site/src/screens/who may use site/src/sitting.begin_as_me, site/src/sitting.begin_as_helper
 
+  // Firm help has to be asked away twice, and this is the second question.
+  only site/src/screens/withdrawing may use site/src/sitting.withdraw_help
+
   // Erasing has to be asked twice, which this screen does.
   only site/src/screens/erasing may use site/src/saved.erase
 

@@ -141,7 +141,11 @@ fn act(tab: BrowserTab, edit model: Model, topic: Topic, action: Action) {
       answer(tab, ["I had the stroke"])
       if not model.needs.has(need) { return }
       tab.click("Check my request")
-      if skip_to(tab, need) { answer(tab, ["Change it"]) }
+      if skip_to(tab, need) {
+        answer(tab, ["Change it"])
+        if model.needs[need].part() == "help" { answer(tab, ["Answer again"]) }
+      }
+
       model.needs[need].rounds.clear()
       if not model.wants_help() { model.how_often = none }
     }

@@ -60,6 +60,13 @@ pub fn take_step(step: Step) {
   take_step_at(step, WallClock.now())
 }
 
+// Takes a step that the person has asked for twice. package.stet says who may call this.
+pub fn withdraw_help(step: Step) {
+  claim take_step_at(step: step) called
+
+  take_step_at(step, WallClock.now())
+}
+
 fn take_step_at(step: Step, now: Moment) {
   // A step is passed on while there's a sitting, and ends one that has run out.
   spec has_run_out = now - old @last_active >= 30m

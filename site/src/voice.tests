@@ -69,6 +69,23 @@ test "read aloud, an open need is still open, and a helper's answer is still the
   ]
 }
 
+test "the second question about firm help is read aloud, and so is each pick" {
+  tab = open_filled_form()
+  tab.click("Check my request")
+  tab.click("Change it")
+  tab.click("Read aloud")
+  tab.click("Next")
+  tab.click("Answer again")
+  tab.click("Keep the help")
+  tab.click("Say it again")
+  expect heard()[1..] == [
+    "Help buying food. What now?",
+    "Answer again",
+    "Keep the help",
+    "Help buying food. What now?",
+  ]
+}
+
 test "with no English voice on the device, nothing is said, and each screen says why" {
   Speaker.listed = [on_server, french]
   tab = open_topic("Calls")

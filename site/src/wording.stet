@@ -66,6 +66,10 @@ pub fn asking_how_often(topic: Topic) -> Phrase {
   Phrase { bold: "How often", after: " do you want help with {topic.name}?" }
 }
 
+pub fn asking_what_now(need: Need) -> Phrase {
+  Phrase { bold: "Help {need.doing}", after: ". What now?" }
+}
+
 pub fn stating(statement: Statement) -> Phrase {
   // A need that isn't firm is only ever worded as something to ask about.
   claim if statement is :own(need, standing) and standing is not :firm(_) {

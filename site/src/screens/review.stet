@@ -2,7 +2,8 @@
 import icons { Icon }
 import ../form { Verdict }
 import ../lines { StatementSymbols, tone }
-import ../needs { Topic }
+import ../needs { Need, Topic }
+import ../questions { Side }
 import ../saved
 import ../sitting
 import ../stage { Choice, Choices, Heading, Moves, SayAgain, Skip, Words }
@@ -10,6 +11,7 @@ import ../statements { Statement }
 import ../symbols/choices { Cross, Letter, Portrait, Tick, TurnBack }
 import ../wording { Phrase, footing, stating }
 import ./who { AskWho }
+import ./withdrawing { AskToWithdraw }
 
 pub view ReviewScreen() {
   <title>"Check my request"</title>
@@ -39,10 +41,9 @@ view Review() {
     (saved.form.verdict(it) is none or @again.has(it)) and not @skipped.has(it)
   })
 
-  fn give_verdict(statement: Statement, verdict: Verdict) {
+  fn move_on(statement: Statement) {
     @turn += 1
     @again.retain(other => other != statement)
-    sitting.take_step(:review(statement, verdict))
   }
 
   fn skip(statement: Statement) {
@@ -61,8 +62,8 @@ view Review() {
       statement={statement}
       number={index + 1}
       total={@statements.size}
-      verdicts={if @turn % 2 == 0 { [Verdict.keep, :change] } else { [Verdict.change, :keep] }}
-      on.verdict={give_verdict(statement, value)}
+      change_side={if @turn % 2 == 0 { Side.second } else { Side.first }}
+      on.reviewed={move_on(statement)}
       on.skip={skip(statement)}
     />
   } else {
@@ -81,11 +82,33 @@ view ReviewOne(
   statement: Statement,
   number: Int,
   total: Int,
-  verdicts: [Verdict],
-  on.verdict: Verdict,
+  change_side: Side,
+  on.reviewed,
   on.skip,
 ) {
   var pick: Verdict? = none
+  var withdrawing: Need? = none
+
+  fn give(verdict: Verdict) {
+    if verdict == :change and statement is :own(need, :firm(:help)) {
+      @withdrawing = need
+    } else {
+      sitting.take_step(:review(statement, verdict))
+      on.reviewed()
+    }
+  }
+
+  // Keep the help goes where Change it was, so that tapping one position never withdraws help.
+  if @withdrawing is some(need) {
+    <AskToWithdraw
+      need={need}
+      step={:review(statement, :change)}
+      keep_side={change_side}
+      on.keep={on.skip()}
+      on.withdraw={on.reviewed()}
+    />
+    return
+  }
 
   <div class="statement {tone(statement)}">
     <StatementSymbols statement={statement}/>
@@ -97,7 +120,8 @@ view ReviewOne(
     <SayAgain text={stating(statement).text()}/>
   </div>
   <Choices layout={:across}>
-    for verdict in verdicts {
+    for side in Side.all {
+      verdict = if side == change_side { Verdict.change } else { Verdict.keep }
       <Choice
         label={verdict_label(statement, verdict)}
         is_chosen={@pick == verdict}
@@ -113,7 +137,7 @@ view ReviewOne(
       </Choice>
     }
   </Choices>
-  <Moves is_ready={@pick is not none} on.next={if @pick is some(verdict) { on.verdict(verdict) }}>
+  <Moves is_ready={@pick is not none} on.next={if @pick is some(verdict) { give(verdict) }}>
     <Skip on.skip={on.skip()}/>
   </Moves>
 }

@@ -81,7 +81,7 @@ test "Change it is heard, even if another tab has just kept the same statement" 
   tab.store(:unsent, "support-request", other.stored(:unsent, "support-request"), is_heard: false)
 
   expect heading(tab) == "I want help buying food."
-  answer(tab, ["Change it"])
+  answer(tab, ["Change it", "Answer again"])
   tab.click("Home")
   expect tab.texts(css(".mark")) == ["Not settled", "On my own", "Not settled"]
 }
@@ -142,15 +142,17 @@ test "tapping one spot doesn't keep all that's left, when every second statement
   answer(tab, ["Skip", "Keep it", "Skip", "Keep it", "Skip"])
   tab.click("Check the rest")
   var tapped = List<Text>()
-  for _ in 0..2 {
+  for _ in 0..3 {
     tapped.push(choices(tab)[0])
     answer(tab, [css(".choice:first-child")])
   }
 
-  expect tapped.sorted() == ["Change it", "Keep it"]
+  expect tapped == ["Change it", "Keep the help", "Keep it"]
 }
 
-type Move = keep | change | skip
+// Change it on firm help is followed by an answer to the second question.
+type SecondMove = keep | withdraw | skip
+type Move = keep | change(SecondMove) | skip
 type Turns = List<Move> where it.size <= 12
 
 test "the choices swap sides from each statement to the next, whatever is done with them" (
@@ -168,13 +170,19 @@ test "the choices swap sides from each statement to the next, whatever is done w
     keep = choices(tab).find_where(label => label is "Keep it" | "I agree") else panic("no Keep it")
     expect sides.last() != keep
     sides.push(keep)
+    is_firm_help = heading(tab).starts_with("I want help")
     answer(tab, [
       match move {
         :keep => choices(tab)[keep]
-        :change => choices(tab)[1 - keep]
+        :change(_) => choices(tab)[1 - keep]
         :skip => "Skip"
       },
     ])
+
+    if is_firm_help and move is :change(second) {
+      expect choices(tab)[1 - keep] == "Keep the help"
+      answer(tab, [["Keep the help", "Answer again", "Skip"][Int(second)]])
+    }
   }
 }
 
@@ -183,13 +191,13 @@ test "how often stays while any wish for help does, and goes for good with the l
   answer(tab, ["Yes", "Yes", "No", "With a helper", "With a helper", "On my own", "Some days"])
   tab.click("Go on")
   tab.click("Check my request")
-  answer(tab, ["Change it", "Skip", "Skip", "Keep it"])
+  answer(tab, ["Change it", "Answer again", "Skip", "Skip", "Keep it"])
   tab.click("See my request")
   expect tab.texts(css(".part-pace .says")) == ["Help with shopping: some days."]
 
   tab.click("Check my request")
   expect heading(tab) == "I want help carrying bags."
-  answer(tab, ["Change it", "Skip"])
+  answer(tab, ["Change it", "Answer again", "Skip"])
   tab.click("More questions: Shopping")
   answer(tab, ["Skip", "with help", "Help, please"])
   expect heading(tab) == "How often do you want help with shopping?"

@@ -30,7 +30,7 @@ test "each statement's picture matches its words" {
 test "the request is a draft until every statement has been checked" {
   tab = open_filled_form()
   tab.click("Check my request")
-  answer(tab, ["Change it", "Keep it", "Keep it", "Skip"])
+  answer(tab, ["Change it", "Answer again", "Keep it", "Keep it", "Skip"])
   tab.click("See my request")
 
   // With no firm wish for help left, how often no longer applies.

@@ -1,6 +1,8 @@
 // Help that took two answers doesn't go on one.
 import test_tabs { BrowserTab, css }
-import ../helpers { answer, copy_short, go_to, heading, open_topic, press_again, want }
+import ../helpers {
+  answer, copy_short, drawn_choices, go_to, heading, open_topic, press_again, want,
+}
 import ../needs { Topic }
 
 with test_tabs
@@ -45,6 +47,77 @@ test "tapping the right choice throughout the review keeps all the help" {
     == ["Change it", "Keep the help", "Keep it", "Change it", "Keep the help", "Keep it"]
 }
 
+test "Change it on firm help asks a second question, with Keep the help where Change it was" {
+  tab = review_three_wishes()
+  answer(tab, ["Change it"])
+  expect heading(tab) == "Help buying food. What now?"
+  expect drawn_choices(tab) == ["Answer again: turn back", "Keep the help: with a helper"]
+  answer(tab, ["Skip", "Change it"])
+  expect heading(tab) == "Help carrying bags. What now?"
+  expect drawn_choices(tab) == ["Keep the help: with a helper", "Answer again: turn back"]
+  expect tab.is_visible(css(".choices.across"))
+  expect tab.texts(css(".moves button")) == ["Skip", "Next"]
+  expect tab.count(css("main [aria-pressed=true]")) == 0 and tab.is_disabled("Next")
+}
+
+test "in the review, Answer again reopens the need, and counts as checking it" {
+  tab = review_three_wishes()
+  answer(tab, ["Keep it", "Change it", "Answer again", "Keep it", "Keep it"])
+  expect copy_short(tab)[1]
+    == "Shopping: help buying food and paying (every day). Not settled: carrying bags."
+  expect tab.texts(css(".part-open .footing")) == ["Not settled. I want to answer again."]
+  expect status(tab) == "I have checked each statement."
+}
+
+// The ways to leave the second question that keep the help. Having picked Answer again isn't
+// enough.
+type WayOut = keep | skip | home | reload
+
+fn back_out(tab: BrowserTab, way: WayOut) {
+  tab.click("Answer again")
+  match way {
+    :keep => answer(tab, ["Keep the help"])
+    :skip => tab.click("Skip")
+    :home => tab.click("Home")
+    :reload => {
+      tab.reload()
+      answer(tab, ["I had the stroke"])
+    }
+  }
+}
+
+fn stored(tab: BrowserTab) -> Text {
+  tab.stored(:unsent, "support-request") else panic("nothing is saved")
+}
+
+test "in the review, backing out changes nothing, whether or not the statement was checked" {
+  tab = review_three_wishes()
+  is_checked = each(false, true)
+  if is_checked {
+    answer(tab, List.filled(4, Text("Keep it")))
+    tab.click("Check again")
+  }
+
+  earlier = stored(tab)
+  answer(tab, ["Change it"])
+  way = WayOut.all[each(0..4)]
+  back_out(tab, way)
+  expect stored(tab) == earlier
+  if way is :keep | :skip { expect heading(tab) == "I want help carrying bags." }
+  go_to(tab, "Check my request")
+  expect heading(tab)
+    == if is_checked { "You checked it all. Thank you." } else { "I want help buying food." }
+}
+
+test "a second question isn't carried over to the next statement, when another tab answers it" {
+  tab = review_three_wishes()
+  answer(tab, ["Change it"])
+  tab.click("Answer again")
+  other = open_topic("Check my request", practice: [])
+  answer(other, ["Keep it"])
+  expect heading(tab) == "I want help carrying bags." and tab.is_disabled("Next")
+}
+
 test "a slow second tap on Next, which lands on Ask again, leaves the help and How often" {
   set_time_limit(120s)
   tab = open_topic("Shopping")
@@ -61,13 +134,13 @@ test "a slow second tap on Next, which lands on Ask again, leaves the help and H
 }
 
 type Move = tap | skip | leave
-type Moves = List<Move> where it.size <= 12
+type Turns = List<Move> where it.size <= 12
 
 test "one position in the review withdraws no help, whatever comes in between" (
   topic: Topic,
   wants_help: [Bool; 3],
   is_left: Bool,
-  moves: Moves,
+  moves: Turns,
 ) {
   set_time_limit(120s)
   wanted = topic.needs().filter(need => wants_help[Int(need) % 3])
