@@ -12,7 +12,8 @@ by people with aphasia or their therapists. It isn't a clinical assessment.
 1. Pick any topic, and say who is answering. Four practice questions come first.
 2. Tap a choice, and then Next. Not sure and Skip are always there, and Read aloud speaks the
    questions. Stop whenever you like, since each answer is saved.
-3. Check my request shows one statement at a time, to keep or to change.
+3. Check my request shows one statement at a time, to keep or to change. Changing firm help takes a
+   second question.
 4. See my request has the sheet to print or copy. It's marked as a draft until it has all been checked.
    Copy short gives five lines of it, for a text message.
 
@@ -69,6 +70,19 @@ so. Replies that earlier versions saved aren't shaky.
 - A firm answer's first remark says so if either of its last two replies is shaky, and the request's
   notes end with the last three finished practices.
 
+### Changing firm help
+
+For a need in "Help I want", Change it and Ask again first ask, say, "Help carrying bags. What now?" The
+choices are Keep the help and Answer again, side by side, and it needs no practice. In the review, Keep the
+help is on the side where Change it just was. After Ask again, it's on the right.
+
+Only Answer again reopens the need. Keep the help, Skip or leaving the screen changes nothing in the form,
+so an unchecked statement stays unchecked. After Keep the help or Skip, the review goes on as after a
+skipped statement, or the topic's summary comes back. Like any Skip, they don't prolong the sitting.
+
+For every other statement, How often included, Change it and Ask again act at once. But if another tab has
+made the need firm help since the screen was drawn, they do nothing.
+
 ## The short copy
 
 Copy short works whoever is answering, or if nobody is, and has the same notices as Copy. It copies:
@@ -98,7 +112,8 @@ They don't cover what's drawn, printed or saved, or most of the request's words.
 a firm answer, or what a helper thinks, is worded as what it means, and that Copy gives the whole request.
 
 A *step* is one change to the form, such as a reply, or a *verdict* of Keep it or Change it. A need gets a
-*fresh start* from Ask again or Change it. A *sitting* is one person's turn at answering.
+*fresh start* from Ask again or Change it, which for firm help are steps only after Answer again. A *sitting*
+is one person's turn at answering.
 
 **Two agreeing answers, asked in different ways.**
 - Proved: a need is firm only if the person gave that answer twice, to two kinds of question. If the
@@ -134,6 +149,13 @@ A *step* is one change to the form, such as a reply, or a *verdict* of Keep it o
   and reviewing a statement never makes a need firm.
 - Only tested: that the page draws each choice on the side that's recorded, at two window sizes, and
   in the same place from one question to the next, at five. Two of those have to be scrolled.
+
+**Short of erasing the form, firm help leaves the request only when the person asks twice.**
+- Proved: firm help stays firm through every step but the person's Change it or Ask again on that very
+  statement, whatever another tab has done. No screen takes either as an ordinary step.
+- Checked by the compiler: only the code of the second question may take them.
+- Only tested: that it does so just for Answer again, that it's shown just for firm help, and its words,
+  drawings and voice. So are its sides, and hence that one position in the review never withdraws help.
 
 **Tapping by turns confirms nothing in a new topic.**
 - Proved: in a topic with no replies yet, answered straight through with no Skip or Not sure, tapping

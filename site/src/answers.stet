@@ -133,6 +133,7 @@ pub fn Answers.add_practice_reply(edit self, drill: Drill, tapped: Side?, at: Mo
 
 pub fn Answers.add_reply(edit self, need: Need, reply: Reply) -> Bool {
   claim result == (old self).awaits(need, reply)
+  claim if (old self).standing(need) is :firm(_) { identical(self, old self) }
   claim @inquiry(need).set_aside == (old self).inquiry(need).set_aside
   claim identical(@practices, old @practices)
   claim @inquiry(need).replies()

@@ -2,6 +2,7 @@
 // that someone may do.
 import json { Json }
 import ./answers { Answers }
+import ./inquiry { Standing }
 import ./needs { Need, Pace, Topic }
 import ./practice { Drill }
 import ./questions { Reply, Side, Wish }
@@ -14,7 +15,7 @@ pub type Verdict is Json = keep | change
 pub type Step =
   | practice(Drill, tapped: Side?, at: Moment)
   | reply(Need, Reply)
-  | reopen(Need)
+  | reopen(Need, shown: Standing)
   | set_pace(Topic, Pace?)
   | review(Statement, Verdict)
   | advise(Need, Wish?)
@@ -78,14 +79,14 @@ pub fn Form.unreviewed(self) -> List<Statement> {
 // Whether a step answers this need, or asks to answer it again.
 pub spec fn could_change(step: Step, need: Need) -> Bool {
   match step {
-    :reply(about, _) | :reopen(about) | :review(:own(about, _), :change) => about == need
+    :reply(about, _) | :reopen(about, _) | :review(:own(about, _), :change) => about == need
     else => false
   }
 }
 
 // Whether a step could take firm help with this need out of the request.
 pub spec fn could_withdraw(step: Step, need: Need) -> Bool {
-  step == :reopen(need) or step == :review(:own(need, :firm(:help)), :change)
+  step == :reopen(need, :firm(:help)) or step == :review(:own(need, :firm(:help)), :change)
 }
 
 spec fn could_change_pace(step: Step, topic: Topic) -> Bool {
@@ -181,8 +182,12 @@ pub fn Form.apply(edit self, by: Answerer, step: Step) {
     }
   }
 
-  // Asking to answer again is a fresh start.
-  claim if by == :me and step is :reopen(need) { @own.inquiry(need).current_round() is none }
+  // Asking to answer again is a fresh start, except for firm help that the person wasn't shown.
+  claim if by == :me and step is :reopen(need, shown) {
+    if shown == :firm(:help) or (old @own).standing(need) != :firm(:help) {
+      @own.inquiry(need).current_round() is none
+    }
+  }
 
   // Two out of three aren't enough: after a conflict, no one step makes the need firm.
   claim every need: Need {
@@ -261,7 +266,7 @@ pub fn Form.apply(edit self, by: Answerer, step: Step) {
   match (by, step) {
     (:me, :practice(drill, tapped, at)) => @own.add_practice_reply(drill, tapped, at)
     (:me, :reply(need, reply)) => _ = @own.add_reply(need, reply)
-    (:me, :reopen(need)) => @own.reopen(need)
+    (:me, :reopen(need, shown)) => @reopen(need, shown)
     (:me, :set_pace(topic, pace)) => @own.set_pace(topic, pace)
     (:me, :review(statement, verdict)) => @review(statement, verdict)
     (:helper(name), :advise(need, wish)) => @advise(name, need, wish)
@@ -276,6 +281,11 @@ fn still_standing(reviews: [Review], current: [Statement]) -> List<Review> {
   reviews.filter(review => {
     current.has(review.statement) or (review.statement is :advice(_) and review.verdict == :change)
   })
+}
+
+// Another tab may have made help firm since `shown` was drawn, and then one tap isn't enough.
+fn Form.reopen(edit self, need: Need, shown: Standing) {
+  if shown == :firm(:help) or @own.standing(need) != :firm(:help) { @own.reopen(need) }
 }
 
 // The statement may have been reviewed already, and then the later verdict stands.

@@ -96,6 +96,7 @@ test "a firm answer that's been reopened is a question mark on every screen" {
   replies: List<Text> = each(["No", "On my own"], ["Yes", "With a helper"])
   tab = reply_about_doctor(replies)
   tab.click("Ask again about calling the doctor")
+  if replies[0] == "Yes" { answer(tab, ["Answer again"]) }
   skip_the_rest(tab)
   expect_everywhere(tab, not_settled("I want to answer again."))
 }

@@ -115,8 +115,9 @@ fn skip_to(tab: BrowserTab, need: Need) -> Bool {
   false
 }
 
-fn tap(tab: BrowserTab, need: Need, meaning: Meaning) {
+fn tap(tab: BrowserTab, need: Need, meaning: Meaning, is_firm_help: Bool) {
   if not skip_to(tab, need) { tab.click("Ask again about {need.doing}") }
+  if is_firm_help { answer(tab, ["Answer again"]) }
   expect is_about(tab, need)
   answer(tab, [choices(tab).first_where(label => meaning_of(label) == meaning) else "Not sure"])
 }
@@ -188,7 +189,7 @@ fn say_each(tab: BrowserTab, edit model: Model, need: Need, meanings: [Meaning])
   answer(tab, ["I had the stroke"])
   tab.click(need.topic.label)
   for meaning in meanings {
-    tap(tab, need, meaning)
+    tap(tab, need, meaning, model.needs.get(need)?.part() == "help")
     model.needs.get_or_insert(need, ModelNeed {}).say(meaning, model.has_miss)
     if not model.wants_help() { model.how_often = none }
   }

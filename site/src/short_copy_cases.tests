@@ -146,6 +146,7 @@ test "it has what another tab has just changed, and changes nothing itself" {
   expect copy_short(tab) == anns_lines
   other = open_topic("Shopping", practice: [])
   other.click("Ask again about buying food")
+  answer(other, ["Answer again"])
   stored = tab.stored(:unsent, "support-request") else panic("nothing is saved")
   screen = tab.texts(css("article"))
   expect copy_short(tab)[1]

@@ -241,8 +241,10 @@ test "Say it again covers no words on any kind of question" {
   }
 
   // Answering the phone has the longest words.
-  for label in ["Yes", "On my own", "with help", "Help, please", "Every day", "Me and a helper"] {
-    if label == "Me and a helper" { tab.click("Ask again about answering the phone") }
+  for label in [
+    "Yes", "On my own", "with help", "Help, please", "Every day", "Answer again", "Me and a helper",
+  ] {
+    if label == "Answer again" { tab.click("Ask again about answering the phone") }
     expect_words_in_sight(tab)
     tab.click(label)
     expect_words_in_sight(tab)

@@ -1,6 +1,5 @@
 // A topic's questions, one at a time, and then where they've left things.
 import icons { Icon }
-import ../form { Step }
 import ../lines { Line }
 import ../needs { Need, Topic }
 import ../practice { Drill }
@@ -14,6 +13,7 @@ import ../wording { Phrase, cue }
 import ./advising { Advising }
 import ./asking { AskAboutNeed, AskDrill, AskHowOften }
 import ./who { AskWho }
+import ./withdrawing { AskToWithdraw }
 
 pub view TopicScreen(topic: Topic) {
   <title>{topic.label}</title>
@@ -46,14 +46,37 @@ view Questions(topic: Topic) {
     @skipped.retain(need => need is not none)
   }
 
+  // The firm help that Ask again was tapped beside. Another tab may withdraw it first.
+  var withdrawing: Need? = none
+
+  task forget_withdrawn_help {
+    run while @withdrawing is some(need) and saved.form.own.standing(need) != :firm(:help)
+
+    @withdrawing = none
+  }
+
   // A question that's still due only has to be shown again. One that's over has to be reopened.
   fn ask_again(need: Need?) {
     @skipped.retain(other => other != need)
     if saved.form.own.prompts(topic).any(prompt => prompt.need() == need) { return }
-    sitting.take_step(if need is some(it) { Step.reopen(it) } else { Step.set_pace(topic, none) })
+    asked = need else return sitting.take_step(:set_pace(topic, none))
+    shown = saved.form.own.standing(asked)
+    if shown == :firm(:help) {
+      @withdrawing = asked
+    } else {
+      sitting.take_step(:reopen(asked, shown))
+    }
   }
 
-  if @next is some(:about(_, _)) and saved.form.own.practices.due(@now) is some(drill) {
+  if @withdrawing is some(need) {
+    <AskToWithdraw
+      need={need}
+      step={:reopen(need, :firm(:help))}
+      keep_side={:second}
+      on.keep={@withdrawing = none}
+      on.withdraw={@withdrawing = none}
+    />
+  } else if @next is some(:about(_, _)) and saved.form.own.practices.due(@now) is some(drill) {
     <Progress topic={topic}>"Practice. {Int(drill) + 1} of {Drill.all.size}."</Progress>
     <AskDrill
       key={drill}

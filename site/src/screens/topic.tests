@@ -134,6 +134,7 @@ test "in every style, the choice that's drawn with a helper or a tick is the one
     answer(tab, ["Every day"])
     expect statements(tab)[0] == "I want help taking the bus."
     tab.click("Ask again about taking the bus")
+    answer(tab, ["Answer again"])
   }
 
   expect labels
@@ -213,7 +214,7 @@ test "how often is asked afresh, after the only wish for help is withdrawn and a
   answer(tab, ["Yes", "No", "No", "On my own", "With a helper", "On my own", "Every day"])
   expect statements(tab).last() == "Help with shopping: every day."
   tab.click("Ask again about buying food")
-  answer(tab, ["by myself", "Fine alone"])
+  answer(tab, ["Answer again", "by myself", "Fine alone"])
   tab.click("Ask again about carrying bags")
   answer(tab, ["with help", "Help, please"])
   expect heading(tab) == "How often do you want help with shopping?"
@@ -233,6 +234,6 @@ test "skipping how often for one wish doesn't skip it for the next" {
   tab = open_topic("Calls")
   answer(tab, ["Yes", "Skip", "Skip", "With a helper", "Skip"])
   tab.click("Ask again about calling the doctor")
-  answer(tab, ["with help", "Help, please"])
+  answer(tab, ["Answer again", "with help", "Help, please"])
   expect heading(tab) == "How often do you want help with calls?"
 }

@@ -1,7 +1,7 @@
 // Help that took two answers doesn't go on one.
-import test_tabs { BrowserTab, css }
+import test_tabs { BrowserTab, css, open_tab, wait }
 import ../helpers {
-  answer, copy_short, drawn_choices, go_to, heading, open_topic, press_again, want,
+  answer, copy_short, cue_line, drawn_choices, go_to, heading, open_topic, press_again, want,
 }
 import ../needs { Topic }
 
@@ -116,6 +116,131 @@ test "a second question isn't carried over to the next statement, when another t
   other = open_topic("Check my request", practice: [])
   answer(other, ["Keep it"])
   expect heading(tab) == "I want help carrying bags." and tab.is_disabled("Next")
+}
+
+// Leaves Shopping's summary open, with help only for bags, every day, and all of it checked.
+fn checked_summary() -> BrowserTab {
+  tab = open_topic("Shopping")
+  answer(tab, ["No", "Yes", "No", "With a helper", "On my own", "On my own", "Every day"])
+  go_to(tab, "Check my request")
+  answer(tab, List.filled(4, Text("Keep it")))
+  go_to(tab, "Shopping")
+  tab
+}
+
+fn full_copy(tab: BrowserTab) -> Text {
+  go_to(tab, "See my request")
+  tab.set_clipboard("")
+  tab.click("Copy")
+  tab.copied() else panic("nothing was copied")
+}
+
+test "Ask again beside firm help asks the second question, and backing out changes nothing" {
+  tab = checked_summary()
+  earlier = (full_copy(tab), stored(tab))
+  expect earlier.0.contains("I want help carrying bags.")
+  go_to(tab, "Shopping")
+  tab.click("Ask again about carrying bags")
+  expect heading(tab) == "Help carrying bags. What now?"
+  expect drawn_choices(tab) == ["Answer again: turn back", "Keep the help: with a helper"]
+  expect tab.count(css("main [aria-pressed=true]")) == 0 and tab.is_disabled("Next")
+  way = WayOut.all[each(0..4)]
+  back_out(tab, way)
+  if way == :home { tab.click("Shopping") }
+  expect heading(tab) == "Shopping. Thank you."
+  expect (full_copy(tab), stored(tab)) == earlier
+}
+
+test "after Ask again, Answer again reopens the need, and How often goes with it" {
+  tab = checked_summary()
+  tab.click("Ask again about carrying bags")
+  answer(tab, ["Answer again"])
+  expect heading(tab) == "I want to carry bags …"
+  go_to(tab, "See my request")
+  expect tab.texts(css("h2"))
+    == ["What I want to do on my own", "Not settled", "Notes from the form"]
+  expect status(tab) == "Draft. I have checked 2 of 3 statements."
+}
+
+test "Ask again acts at once beside anything else" {
+  (about, question) = each(
+    ("buying food", "I want to buy food …"),
+    ("how often", "How often do you want help with shopping?"),
+  )
+
+  tab = checked_summary()
+  tab.click("Ask again about {about}")
+  expect heading(tab) == question
+}
+
+test "Change it acts at once on an answer that turns help down" {
+  tab = checked_summary()
+  go_to(tab, "Check my request")
+  tab.click("Check again")
+  answer(tab, ["Skip", "Skip"])
+  expect heading(tab) == "I want to pay on my own."
+  answer(tab, ["Change it"])
+  expect heading(tab) == "Help with shopping: every day."
+  go_to(tab, "See my request")
+  expect tab.texts(css(".part-open .says")) == ["Please ask me about paying."]
+}
+
+test "the second question needs no practice, though answering again does" {
+  tab = checked_summary()
+  wait(13h)
+  answer(tab, ["I had the stroke"])
+  if each(true, false) {
+    tab.click("Ask again about carrying bags")
+  } else {
+    go_to(tab, "Check my request")
+    tab.click("Check again")
+    answer(tab, ["Skip", "Change it"])
+  }
+
+  answer(tab, ["Answer again"])
+  go_to(tab, "Shopping")
+  expect cue_line(tab) == "Practice. 1 of 4."
+}
+
+test "the second question isn't left for whoever begins the next sitting" {
+  tab = checked_summary()
+  tab.click("Ask again about carrying bags")
+  tab.click("Answer again")
+  wait(31m)
+  answer(tab, ["I had the stroke"])
+  expect heading(tab) == "Shopping. Thank you."
+}
+
+test "the second question goes when another tab withdraws the help, and doesn't come back" {
+  tab = checked_summary()
+  other = open_topic("Shopping", practice: [])
+  for it in [tab, other] { it.click("Ask again about carrying bags") }
+  answer(other, ["Answer again"])
+  expect heading(tab) == "I want to carry bags …"
+  answer(other, ["with help", "Help, please", "Every day"])
+  expect heading(tab) == "Shopping. Thank you."
+}
+
+test "one tap beside an old answer doesn't withdraw help that another tab has since made firm" {
+  tab = checked_summary()
+  is_reviewing = each(false, true)
+  if is_reviewing {
+    go_to(tab, "Check my request")
+    tab.click("Check again")
+  }
+
+  // Another browser's save reaches this tab without a word, as it does a tab that's frozen.
+  other = open_tab("/", browser: "other")
+  other.store(:unsent, "support-request", stored(tab))
+  other.click("Shopping")
+  answer(other, ["I had the stroke"])
+  other.click("Ask again about buying food")
+  answer(other, ["with help", "Help, please"])
+  tab.store(:unsent, "support-request", stored(other), is_heard: false)
+
+  expect tab.is_visible("I want to buy food on my own.")
+  if is_reviewing { answer(tab, ["Change it"]) } else { tab.click("Ask again about buying food") }
+  expect copy_short(tab)[1] == "Shopping: help buying food and carrying bags (every day)."
 }
 
 test "a slow second tap on Next, which lands on Ask again, leaves the help and How often" {

@@ -61,6 +61,11 @@ test "each topic and each need has its own drawing, on every screen that shows o
   answer(tab, ["Every day"])
   expect subjects(tab, ".heading") == [topic.label]
   expect_rows(tab, ".lines", labels + [topic.label])
+  for need in topic.needs() {
+    tab.click("Ask again about {need.doing}")
+    expect (heading(tab), subjects(tab, "main")) == ("Help {need.doing}. What now?", [need.label])
+    tab.click("Skip")
+  }
 
   tab.click("Go on")
   tab.click("Check my request")
