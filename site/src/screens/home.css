@@ -22,9 +22,12 @@
 
 .topic ul { list-style: none; margin: 0; padding: 0.5rem 1rem; }
 .topic li { display: flex; align-items: center; gap: 0.7rem; padding-block: 0.3rem; --symbol: 2.7rem; }
-.need { font-size: 1.05rem; line-height: 1.2; }
 
-.mark { display: flex; flex: none; align-items: center; gap: 0.2rem; margin-inline-start: auto; padding: 0.2rem 0.55rem 0.2rem 0.3rem; border-radius: 0.7rem; font-size: 0.9rem; font-weight: 700; --symbol: 1.7rem; }
+/* A mark goes under its need when there's no room beside it. */
+.caption { display: flex; flex: 1; flex-wrap: wrap; align-items: center; gap: 0.15rem 0.7rem; }
+.need { flex: 1 1 5rem; font-size: 1.05rem; line-height: 1.2; }
+
+.mark { display: flex; align-items: center; gap: 0.2rem; padding: 0.2rem 0.55rem 0.2rem 0.3rem; border-radius: 0.7rem; font-size: 0.9rem; font-weight: 700; --symbol: 1.7rem; }
 .mark.firm { background: var(--me-tint); color: var(--me); }
 .mark.open { background: var(--open-tint); color: var(--open); }
 

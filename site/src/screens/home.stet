@@ -45,8 +45,10 @@ view TopicCard(topic: Topic) {
       for need in topic.needs() {
         <li>
           <NeedSymbol need={need}/>
-          <span class="need">{need.label}</span>
-          <Mark standing={saved.form.own.standing(need)}/>
+          <div class="caption">
+            <span class="need">{need.label}</span>
+            <Mark standing={saved.form.own.standing(need)}/>
+          </div>
         </li>
       }
     </ul>
