@@ -97,6 +97,11 @@ button svg:not(.symbol), .button svg:not(.symbol) { width: 1.3em; height: 1.3em;
   .onward > * { width: 100%; }
 }
 
+/* A phone in large type has to be scrolled. A new screen's heading then brings Rest back into sight. */
+@media (max-width: 19.99rem) {
+  h1 { scroll-margin-top: 100rem; }
+}
+
 @media (max-height: 32rem) {
   .frame { padding-bottom: 0.35rem; }
 }

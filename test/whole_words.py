@@ -14,15 +14,24 @@ import tempfile
 import threading
 import time
 
-# A font size, a width and a height, in pixels.
+# A font size, a width and a height, in pixels. The buttons are pressed on the first.
 DEVICES = [
     (24, 375, 667), (20, 320, 568), (16, 834, 1194), (16, 844, 390), (16, 915, 412),
     (24, 360, 640), (24, 844, 390), (16, 1280, 720),
 ]
 
-# Widths from 15 rems to past the page's widest, so that they fall on each side of every breakpoint.
+# Widths from a phone's to past the page's widest, so that they fall on each side of every breakpoint.
 DEVICES += [(16, width, 900) for width in range(320, 1150, 43)]
 DEVICES += [(24, width, 900) for width in range(390, 1700, 97)]
+
+# Scrolls to a control and clicks it. Returns whether that opened a screen somewhere below its top.
+CLICK = """async control => {
+  const heading = document.querySelector("h1");
+  control.scrollIntoView({ block: "nearest" });
+  control.click();
+  await new Promise(requestAnimationFrame);
+  return !heading.isConnected && scrollY > 0;
+}"""
 
 # Returns a line for each thing that's wrong with the screen.
 MEASURE = r"""(() => {
@@ -118,7 +127,8 @@ class Page:
             control = f"""[...document.querySelectorAll("a, button:enabled, label, summary")].find(it =>
                 [it.ariaLabel, (it.querySelector("h2") ?? it).textContent].includes({json.dumps(label)}))"""
             self.wait_for(control)
-            self.evaluate(f"{control}.click(); new Promise(requestAnimationFrame)")
+            if self.evaluate(f"({CLICK})({control})"):
+                self.faults.setdefault(f"{label} opens a screen with Rest out of sight", DEVICES[:1])
 
     def use(self, font_size, width, height):
         self.call("Page.setFontSizes", fontSizes={"standard": font_size})
@@ -132,7 +142,8 @@ class Page:
         for device in DEVICES:
             self.use(*device)
             for fault in dict.fromkeys(self.evaluate(MEASURE)):
-                self.faults.setdefault(f"{heading}: {fault}", []).append("%d px, %d by %d" % device)
+                self.faults.setdefault(f"{heading}: {fault}", []).append(device)
+        self.use(*DEVICES[0])
 
     def answer(self, *labels):
         for label in labels:
@@ -223,7 +234,7 @@ def main():
             page.browser.wait()
 
     for fault, devices in page.faults.items():
-        print(f"{fault}, at {'; '.join(devices)}")
+        print(f"{fault}, at {'; '.join('%d px, %d by %d' % it for it in devices)}")
     sys.exit(1 if page.faults else 0)
 
 

@@ -1,6 +1,6 @@
 // Aphasia makes it hard to guess the rest of a word, so none may be cut off.
-import test_tabs { BoundingBox, BrowserTab, css }
-import ./helpers { answer, go_to, open_topic, want }
+import test_tabs { BoundingBox, BrowserTab, css, open_tab }
+import ./helpers { answer, be_helper, go_to, open_topic, want }
 
 with test_tabs
 
@@ -29,14 +29,34 @@ test "in large type on a phone, Rest is in sight and nothing scrolls sideways" {
   (across, down) = (width * 16 / font_size, height * 16 / font_size)
   window = BoundingBox { x: 0.0, y: 0.0, width: F64(across), height: F64(down) }
   tab = open_topic("Calls")
-  want(tab, [])
   tab.resize(across, down)
+
+  // Next has to be scrolled to, and each answer brings the top of the page back.
+  for _ in 0..6 {
+    want(tab, [], questions: 1)
+    expect holds(window, tab.bounding_box("Rest"))
+  }
+
   for screen in ["Home", "Shopping", "Calls", "Check my request", "See my request"] {
     go_to(tab, screen)
     expect holds(window, tab.bounding_box("Rest"))
     expect not tab.overflows_horizontally(css("html"))
     if screen == "Home" { expect_whole_cards(tab) }
   }
+}
+
+test "in large type on a phone, a helper's name is whole, and Rest is in sight" {
+  tab = open_tab("/?screen=calls")
+  tab.resize(250, 444)
+  be_helper(tab, "Samantha")
+  expect tab.texts(css(".who span")) == ["Helper: Samantha"]
+  expect not tab.overflows_horizontally(css("html, .who span"))
+  tab.click("Calling family: Needs help")
+  go_to(tab, "See my request")
+  expect holds(
+    BoundingBox { x: 0.0, y: 0.0, width: 250.0, height: 444.0 },
+    tab.bounding_box("Rest"),
+  )
 }
 
 test "on a tablet, or a phone on its side, each mark is inside its card and covers no words" {

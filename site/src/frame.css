@@ -23,6 +23,13 @@ main:has(:global(.moves)) ~ .trouble { position: static; }
   .bar span { max-width: 100%; font-size: 0.85rem; line-height: 1.2; }
 }
 
+/* In large type, a phone is under 20 rems wide. A helper's name then needs a row of its own. */
+@media (max-width: 19.99rem) {
+  .bar { flex-wrap: wrap; gap: 0.2rem; }
+  .tool, .who { min-width: 2.5rem; padding-inline: 0.15rem; }
+  .who.helper { order: 1; flex: 1 1 100%; flex-direction: row; gap: 0.4rem; height: auto; min-height: 2.5rem; }
+}
+
 @media (max-height: 32rem) { .bar { padding-top: 0.15rem; } }
 
 @media print { .bar, .trouble { display: none; } }

@@ -70,6 +70,13 @@
   .moves .go { flex-basis: 100%; }
 }
 
+/* A phone in large type, where three choices still have to fit side by side. */
+@media (max-width: 19.99rem) {
+  .heading.short { gap: 0.3rem; padding-inline: 0.4rem; --symbol: 2.8rem; }
+  .across .choice { gap: 0.2rem; }
+  .choice { padding-inline: 0.1rem; font-size: 1.1rem; }
+}
+
 /* A phone on its side. */
 @media (max-height: 32rem) and (min-width: 36.01rem) {
   .heading, .choices { --heading-height: 3.75rem; --other-rows: 11.25rem; }

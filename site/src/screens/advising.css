@@ -12,7 +12,7 @@ li {
 }
 h2 { flex: 1 1 9rem; font-size: 1.4rem; }
 
-.opinions { display: flex; flex: 0 1 32rem; gap: 0.5rem; }
+.opinions { display: flex; flex: 0 1 32rem; flex-wrap: wrap; gap: 0.5rem; }
 .opinions button { flex: 1; padding-inline: 0.4rem; font-size: 1.05rem; line-height: 1.15; }
 .opinions [aria-pressed="true"] { border-color: var(--helper); background: var(--helper); color: white; }
 .opinions .blank[aria-pressed="true"] { background: var(--helper-tint); color: var(--helper); }

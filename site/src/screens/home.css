@@ -35,3 +35,9 @@
   .topics { grid-template-columns: minmax(0, 1fr); }
   .cover { display: flex; align-items: center; gap: 1rem; padding: 0.7rem 1rem; --symbol: 4.5rem; }
 }
+
+/* A phone in large type. */
+@media (max-width: 19.99rem) {
+  .cover { flex-direction: column; gap: 0; padding: 0.5rem; --symbol: 3.5rem; }
+  .topic ul { padding-inline: 0.6rem; }
+}

@@ -23,6 +23,7 @@ h2 { margin-top: 1.8rem; font-size: 1.6rem; break-after: avoid; }
   color: var(--me);
   font-weight: 700;
 }
+.checked a { max-width: 100%; }
 .checked.draft { background: var(--open-tint); color: var(--open); }
 
 .lines { margin-block: 0.6rem 0; }

@@ -120,7 +120,8 @@ view Replies(need: Need) {
       <li>
         "{asking(need, reply.question.way).text()} "
         <b>{tapped_words(reply)}</b>
-        <small>" {locale.moment_date(reply.at)}"</small>
+        " "
+        <small>{locale.moment_date(reply.at)}</small>
       </li>
     }
   </ol>
