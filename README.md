@@ -21,6 +21,7 @@ To work on it:
 
     stet run --watch    # serves it at http://127.0.0.1:8080, with Node 22.15 or later
     stet test           # runs the tests, some of them in Chromium
+    stet test --scripts # also measures each screen's words, with Python 3
     stet prove          # proves the claims
     stet release        # writes site/dist, which any file host can serve
 
@@ -140,7 +141,7 @@ is one person's turn at answering.
 - Proved: a practice changes no answer and no How often. The same replies make a wish for help firm
   whether they're shaky or not, and two straight after a fresh start always do.
 - Proved: only the four expected taps get through a practice without a miss, so one position never
-  does, and nor does tapping by turns.
+  does, and nor does tapping the first side and the second by turns.
 - Only tested: the practice's words, drawings and sides, that Skip counts as a miss, when the page shows
   it, that erasing removes it, and its lines in the request's notes.
 
@@ -201,8 +202,8 @@ is one person's turn at answering.
 
 **The person reviews each statement.**
 - Proved: a verdict on a statement that's in the request is never ignored. Keep it changes no answer,
-  and Change it reopens the need or clears How often. The request says "Draft" until every statement in
-  it has been reviewed.
+  and Change it reopens the need or clears How often. For firm help, it's a verdict only after Answer
+  again. The request says "Draft" until every statement in it has been reviewed.
 - Proved: a verdict stands until the person gives another on the same statement, or that statement leaves
   the request. A helper's answers can't erase the person's I disagree.
 - Only tested: the review's screens, where Keep it and Change it swap sides from each statement to
@@ -239,6 +240,20 @@ is one person's turn at answering.
   made-up voices and with no speech at all. The page has to take the browser's word for where a voice is.
 - Also only tested: that Say it again covers no words of a question or of the review, at three window sizes.
 
+**Every word is whole, and Rest is in sight.**
+- Only tested: that on each kind of screen, no word is broken, cut off or covered, nothing scrolls sideways,
+  and the top buttons are in the window. test/whole_words.py measures that at about 40 sizes of window and
+  type, in whichever font the machine has. In large type on an upright phone, each screen opens at its top.
+- The limits: a window under 15 times as wide as the font size, such as 24 pixels at 320 wide, may not hold
+  every word. A long name may be broken over lines, or cut short on a helper's badge.
+
+**Limits that the reviews found,** which the owner leaves as they are. REVIEWS.md has these and the rest.
+- Other rhythms, such as first, second, second, first, can pass the practice or make a need firm, even as
+  "on my own". Two diagonal spots by turns can pass the practice too.
+- Only Show each reply dates an answer, so an old one can look new.
+- High contrast can dim a choice's words once the other is picked.
+- The browser's history keeps the person's name, even after Erase everything.
+
 **Other limits.** The proofs about the sitting and the voice rest on Stet's experimental model of a page.
 No proof covers a saved form that's been edited by hand. If two tabs save within about a tenth of a
 second, the browser may lose one step. That answers outlast a killed browser was tried by hand, and a
@@ -252,8 +267,8 @@ need has its own drawing on every screen.
 
 The rules are in site/src, in questions, practice, rounds, inquiry, answers, form, request, short_copy
 and sitting, and promises.stet states them for a whole form, with its long proofs in rhythm.stet and
-afresh.stet. package.stet and app.stet limit which code may write the form or speak. The views are in
-site/src/screens and site/src/symbols.
+afresh.stet. package.stet and app.stet limit which code may write the form, withdraw help or speak. The
+views are in site/src/screens and site/src/symbols.
 
 ## Where the brief was silent
 
@@ -297,6 +312,7 @@ The owner has accepted all of these.
   next save would drop the practices and forget which replies were shaky, and it can't read a form in
   which "It needs four answers." has been reviewed.
 
-It uses Stet's look, icons and dialog. It leaves out toasts, because a notice that fades may be gone
-before it's been read, and extra/undo, because taking back the reply that conflicted would let a
-guess become firm.
+It uses Stet's look, icons and dialog. The second question about firm help isn't a dialog, since it has to
+look like any other question, with Home and Rest in reach. It leaves out toasts, because a notice that
+fades may be gone before it's been read, and extra/undo, because taking back the reply that conflicted would
+let a guess become firm.

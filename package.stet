@@ -14,7 +14,7 @@ limits site
   only site/src/sitting may use site/src/saved.apply
   only site/src/screens/who may use site/src/sitting.begin_as_me, site/src/sitting.begin_as_helper
 
-  // Firm help has to be asked away twice, and this is the second question.
+  // Firm help goes only when the person asks twice, and this is the second question.
   only site/src/screens/withdrawing may use site/src/sitting.withdraw_help
 
   // Erasing has to be asked twice, which this screen does.
