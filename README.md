@@ -4,9 +4,6 @@ A home support form for someone with aphasia, who may say yes while meaning no. 
 with shopping, calls and outings, in short phrases and drawings, and makes a request that keeps firm
 answers apart from uncertain ones. It's a page with no server, and the answers stay in the browser.
 
-It's written in Stet, whose pages are experimental. It has been tried only in Chromium, and not yet
-by people with aphasia or their therapists. It isn't a clinical assessment.
-
 ## Using it
 
 1. Pick any topic, and say who is answering. Four practice questions come first.
@@ -164,9 +161,6 @@ is one person's turn at answering.
   whatever the other topics hold, and however any practice went.
 - Only tested: that the page shows the questions in that order, and that any mix of wishes is still
   firm after six questions, with no two in a row about one need. A shaky "on my own" takes two more.
-- The limits: a Skip, a Not sure, or a break such as a Rest can put the turns out of step. Tapping by
-  turns can then make a need firm, even as "on my own", as it can when one need is asked again by itself.
-  It may also keep each statement in the review, which confirms nothing.
 
 **A helper's answers stay the helper's.**
 - Proved: every step is applied as whoever the sitting belongs to, and beginning as a helper never
@@ -178,7 +172,6 @@ is one person's turn at answering.
   kept, but for the code that saves the name, sets Read aloud and erases.
 - Only tested: that nobody is answering while the page asks who is, that the sitting goes to whoever was
   picked, under the name that they typed, and stays theirs, and that the label is shown and spoken.
-- The page has to take people's word for who they are, and anyone can erase the whole form.
 
 **Conflicting replies are never a refusal.**
 - Proved: while a need's latest round is in conflict, the need is not settled, isn't listed as something
@@ -197,8 +190,6 @@ is one person's turn at answering.
   the person changes it. The question is due whenever there's such a wish and no How often.
 - Only tested: that a How often which the form has kept is listed in the request and its review, and that
   the page asks for a new one with nothing picked, even if it was skipped for an earlier wish.
-- If an earlier version had already brought one back into the request, it stays, since nothing that's
-  saved tells it from a new one.
 
 **The person reviews each statement.**
 - Proved: a verdict on a statement that's in the request is never ignored. Keep it changes no answer,
@@ -237,27 +228,15 @@ is one person's turn at answering.
   beginning with the screen that's showing. With none, "This device has no voice to read with." stays
   under the top buttons while Read aloud is on, and covers and moves nothing, at four window sizes.
 - The few lines that copy the browser's list and hand it the words were tried by hand, in Chromium with
-  made-up voices and with no speech at all. The page has to take the browser's word for where a voice is.
+  made-up voices and with no speech at all.
 - Also only tested: that Say it again covers no words of a question or of the review, at three window sizes.
 
 **Every word is whole, and Rest is in sight.**
 - Only tested: that on each kind of screen, no word is broken, cut off or covered, nothing scrolls sideways,
   and the top buttons are in the window. test/whole_words.py measures that at about 40 sizes of window and
   type, in whichever font the machine has. In large type on an upright phone, each screen opens at its top.
-- The limits: a window under 15 times as wide as the font size, such as 24 pixels at 320 wide, may not hold
-  every word. A long name may be broken over lines, or cut short on a helper's badge.
 
-**Limits that the reviews found,** which the owner leaves as they are. REVIEWS.md has these and the rest.
-- Other rhythms, such as first, second, second, first, can pass the practice or make a need firm, even as
-  "on my own". Two diagonal spots by turns can pass the practice too.
-- Only Show each reply dates an answer, so an old one can look new.
-- High contrast can dim a choice's words once the other is picked.
-- The browser's history keeps the person's name, even after Erase everything.
-
-**Other limits.** The proofs about the sitting and the voice rest on Stet's experimental model of a page.
-No proof covers a saved form that's been edited by hand. If two tabs save within about a tenth of a
-second, the browser may lose one step. That answers outlast a killed browser was tried by hand, and a
-test checks only where they're kept.
+That answers outlast a killed browser was tried by hand, and a test checks only where they're kept.
 
 The order of the questions in other cases, saving, erasing, and the request's notes are only
 tested. One test compares the whole page, from taps to both copies, with a plain model. The
@@ -281,8 +260,6 @@ The owner has accepted all of these.
   "on my own", since a conflict is never a refusal. If it's been begun, it otherwise reads "not settled yet".
 - **There's no third round,** even if the first conflict comes in the second. Questions are tiring, and
   Ask again offers another style.
-- **Two answers can agree by chance.** Tapping at random can make a need firm. The practice makes that
-  rarer for "on my own", the review is a chance to catch it, and Show each reply lets a reader judge.
 - **How often** is a detail. It's asked once, only where help is firmly wanted, and is never called firm.
   It goes for good with the topic's last firm wish for help, and is asked afresh with the next.
 - **Change it** reopens an answer, and never turns it into its opposite. The person reviews a helper's
@@ -308,11 +285,50 @@ The owner has accepted all of these.
   or more ahead. So a small correction brings no retake, and a wrong year doesn't make one last.
 - **One shaky "on my own" reads "It needs a second answer.",** as any single reply does. The third and
   fourth questions come under "Once more, to be sure.", since nothing has gone wrong.
-- **An earlier version of the page shouldn't be given the form again,** by a rollback or an old tab. Its
-  next save would drop the practices and forget which replies were shaky, and it can't read a form in
-  which "It needs four answers." has been reviewed.
 
 It uses Stet's look, icons and dialog. The second question about firm help isn't a dialog, since it has to
 look like any other question, with Home and Rest in reach. It leaves out toasts, because a notice that
 fades may be gone before it's been read, and extra/undo, because taking back the reply that conflicted would
 let a guess become firm.
+
+## Limits
+
+**Answers that may not be meant**
+- Two answers can agree by chance, so tapping at random can make a need firm. The practice makes that rarer
+  for "on my own", the review is a chance to catch it, and Show each reply lets a reader judge.
+- A Skip, a Not sure, or a break such as a Rest can put tapping by turns out of step. It can then make a need
+  firm, even as "on my own", as it can when one need is asked again by itself. It may also keep each
+  statement in the review, which confirms nothing.
+- Other rhythms, such as first, second, second, first, can pass the practice or make a need firm, even as
+  "on my own". Two diagonal spots by turns can pass the practice too.
+- Only firm help has a second question. One position in the review, or a slow second tap on Next that lands
+  on Ask again, can still reopen a firm "on my own" or clear How often.
+- Only Show each reply dates an answer, so an old one can look new. Two replies that agree make a need firm
+  even if they're months apart.
+
+**Who is answering, and privacy**
+- The page has to take people's word for who they are, and the browser's word for where a voice is.
+- Helpers who give the same name, or none, aren't told that they count as one. So the second can replace
+  the first one's answer, and the person's I agree goes with it.
+- The browser's history keeps the person's name, even after Erase everything.
+
+**Saving**
+- If two tabs save within about a tenth of a second, the browser may lose one step, with no warning.
+- An earlier version of the page shouldn't be given the form again, by a rollback or an old tab, and nothing
+  stops that. Its next save would drop the practices and forget which replies were shaky, which makes a shaky
+  "on my own" firm for good. It can't read a form in which "It needs four answers." has been reviewed.
+- If an earlier version had already brought an old How often back into the request, it stays, since nothing
+  that's saved tells it from a new one.
+
+**The screen**
+- A phone on its side keeps its scroll in the review, so the top buttons can be above the window.
+- A window under 15 times as wide as the font size, such as 24 pixels at 320 wide, may not hold every word.
+  A long name may be broken over lines, or cut short on a helper's badge.
+- Stacked choices can move between questions, in a window so short that a choice has to be scrolled to.
+- Dark high contrast can dim a choice's words once the other is picked.
+
+**What has been tried**
+- The page isn't a clinical assessment, and hasn't been tried by people with aphasia or their therapists.
+- It has been tried only in Chromium, and with no real phone, voice, screen reader or printer.
+- Stet's pages are experimental, and the proofs about the sitting and the voice rest on its model of a page.
+  No proof covers a saved form that's been edited by hand.
