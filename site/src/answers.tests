@@ -1,93 +1,72 @@
-import ./helpers { practiced_form }
-import ./questions { Way, Wish, opposite }
-
-// Answers a topic's questions about needs until there are none left, and returns what was asked.
-fn answer_all(
-  edit answers: Answers,
-  topic: Topic,
-  choose: fn(Question) -> Side?,
-) -> List<(Need, Way)> {
-  var asked = List<(Need, Way)>()
-  while answers.prompts(topic).first() is some(:about(need, question)) {
-    expect answers.add_reply(need, Reply { question, tapped: choose(question), at: Clock.now() })
-    asked.push((need, question.way))
-  }
-
-  asked
-}
+import ./form { Form }
+import ./questions { Wish, opposite }
+import ./testing/forms { answer_topic, expected_sides, practiced_form, side_for, tap }
 
 // This person means "alone", but says yes to every question that offers it.
-fn always_yes(question: Question) -> Side? {
-  if question.way == :yes_or_no { question.help_side } else { opposite(question.help_side) }
+fn always_yes(_need: Need, question: Question) -> Side? {
+  side_for(question, if question.way == :yes_or_no { :help } else { :alone })
 }
 
 test "other questions come between an answer and its recheck" {
-  var answers = practiced_form().own
-  expect answer_all(edit answers, :calls, question => question.help_side) == [
+  var form = practiced_form()
+  expect answer_topic(edit form, :calls, (_, question) => side_for(question, :help)) == [
     (:doctor, :yes_or_no), (:family, :yes_or_no), (:ringing, :yes_or_no),
     (:family, :pictures), (:doctor, :pictures), (:ringing, :pictures),
   ]
-  expect answers.standing(:family) == :firm(:help)
-  expect answers.standing(:bags) == :not_asked
+  expect form.own.standing(:family) == :firm(:help)
+  expect form.own.standing(:bags) == :not_asked
 }
 
 test "someone who says yes while meaning no gets what they meant, and is spared more yes and no" {
-  var answers = practiced_form().own
-  expect answer_all(edit answers, :shopping, always_yes).size == 12
-  expect answers.yes_no_slips() == 3
-  asked = answer_all(edit answers, :outings, always_yes)
+  var form = practiced_form()
+  expect answer_topic(edit form, :shopping, always_yes).size == 12
+  expect form.own.yes_no_slips() == 3
+  asked = answer_topic(edit form, :outings, always_yes)
   expect asked.map(it => it.1) == [:sentence, :sentence, :sentence, :sorting, :sorting, :sorting]
   for need in [Need.food, :bags, :paying, :bus, :walk, :friends] {
-    expect answers.standing(need) == :firm(:alone)
+    expect form.own.standing(need) == :firm(:alone)
   }
 }
 
 test "the style of new needs changes at the second slip, and not the first" {
   slips = each(1, 2)
-  var answers = practiced_form().own
+  var form = practiced_form()
   for need in [Need.food, :bags][..slips] {
-    for _ in 0..2 {
-      question =
-        answers.inquiry(need).next_question(answers.opening(need)) else panic("none is due")
-      expect answers.add_reply(need, Reply { question, tapped: :first, at: Clock.now() })
-    }
+    for _ in 0..2 { tap(edit form, need, :first) }
   }
 
-  expect answers.opening(:bus).style == if slips == 1 { Style.plain } else { Style.guided }
+  expect form.own.opening(:bus).style == if slips == 1 { Style.plain } else { Style.guided }
 }
 
 test "how often is asked only where help is firmly wanted, and lapses if that changes" {
-  var answers = practiced_form().own
-  _ = answer_all(edit answers, :calls, question => opposite(question.help_side))
-  expect answers.prompts(:calls).is_empty()
+  var form = practiced_form()
+  _ = answer_topic(edit form, :calls, (_, question) => side_for(question, :alone))
+  expect form.own.prompts(:calls).is_empty()
 
-  _ = answer_all(edit answers, :shopping, question => question.help_side)
-  expect answers.prompts(:shopping) == [:how_often(:shopping)]
-  answers.set_pace(:shopping, :daily)
-  expect answers.prompts(:shopping).is_empty()
-  expect answers.pace(:shopping) == :daily
+  _ = answer_topic(edit form, :shopping, (_, question) => side_for(question, :help))
+  expect form.own.prompts(:shopping) == [:how_often(:shopping)]
+  form.apply(:me, :set_pace(:shopping, :daily))
+  expect form.own.prompts(:shopping).is_empty()
+  expect form.own.pace(:shopping) == :daily
 
-  for need in Topic.shopping.needs() { answers.reopen(need) }
-  expect answers.pace(:shopping) is none
+  for need in Topic.shopping.needs() { reopen(edit form, need) }
+  expect form.own.pace(:shopping) is none
 }
+
+fn reopen(edit form: Form, need: Need) { form.apply(:me, :reopen(need, form.own.standing(need))) }
 
 type Tap = first | second | not_sure
 
 // Answers that the other topics hold, which can change the style that a new topic is asked in.
-fn answers_elsewhere(topic: Topic, taps: [(Need, Tap)]) -> Answers {
-  var answers = practiced_form().own
-  for (need, tap) in taps {
+fn answered_elsewhere(topic: Topic, taps: [(Need, Tap)]) -> Form {
+  var form = practiced_form()
+  for (need, tapped) in taps {
     if need.topic == topic { continue }
-    if answers.next_question(need) is none { answers.reopen(need) }
-    question = answers.next_question(need) else panic("a reopened need has a question")
-    expect answers.add_reply(need, Reply {
-      question,
-      tapped: Side.from_name(tap.name),
-      at: Clock.now(),
-    })
+    if form.own.next_question(need) is none { reopen(edit form, need) }
+    tap(edit form, need, Side.from_name(tapped.name))
   }
 
-  answers
+  form
 }
 
 test "tapping by turns never makes a need firm" (
@@ -95,14 +74,14 @@ test "tapping by turns never makes a need firm" (
   start: Side,
   elsewhere: List<(Need, Tap)>,
 ) {
-  var answers = answers_elsewhere(topic, elsewhere), side = start
-  while answers.prompts(topic).first() is some(:about(need, question)) {
-    expect answers.add_reply(need, Reply { question, tapped: side, at: Clock.now() })
-    expect answers.standing(need) is :open(_)
+  var form = answered_elsewhere(topic, elsewhere), side = start
+  while form.own.prompts(topic).first() is some(:about(need, _)) {
+    tap(edit form, need, side)
+    expect form.own.standing(need) is :open(_)
     side = opposite(side)
   }
 
-  expect topic.needs().all(need => answers.standing(need) == :open(:mixed))
+  expect topic.needs().all(need => form.own.standing(need) == :open(:mixed))
 }
 
 test "any mix of wishes is firm after six questions, with no two in a row about one need" (
@@ -110,16 +89,11 @@ test "any mix of wishes is firm after six questions, with no two in a row about 
   elsewhere: List<(Need, Tap)>,
 ) {
   wishes = Map.of(topic.needs(), need => (need, Wish.all[each(0..2)]))
-  var answers = answers_elsewhere(topic, elsewhere), asked = List<Need>()
-  while answers.prompts(topic).first() is some(:about(need, question)) {
-    expect asked.last() != need
-    tapped = Side.all.first_where(side => question.wish_at(side) == wishes[need])
-    expect answers.add_reply(need, Reply { question, tapped, at: Clock.now() })
-    asked.push(need)
-  }
-
+  var form = answered_elsewhere(topic, elsewhere)
+  asked = answer_topic(edit form, topic, (need, question) => side_for(question, wishes[need]))
   expect asked.size == 6
-  for need, wish in wishes { expect answers.standing(need) == :firm(wish) }
+  for i in 1..asked.size { expect asked[i].0 != asked[i - 1].0 }
+  for need, wish in wishes { expect form.own.standing(need) == :firm(wish) }
 }
 
 test "two needs that are asked again take turns too, whatever the third one holds" (
@@ -127,43 +101,27 @@ test "two needs that are asked again take turns too, whatever the third one hold
   taps: List<Tap>,
 ) {
   third = topic.needs()[each(0..3)]
-  var answers = practiced_form().own
-  _ = answer_all(edit answers, topic, question => question.help_side)
-  for need in topic.needs() { answers.reopen(need) }
-  for tap in taps + [Tap.not_sure, :not_sure] {
-    question = answers.next_question(third) else break
-    expect answers.add_reply(third, Reply {
-      question,
-      tapped: Side.from_name(tap.name),
-      at: Clock.now(),
-    })
+  var form = practiced_form()
+  _ = answer_topic(edit form, topic, (_, question) => side_for(question, :help))
+  for need in topic.needs() { reopen(edit form, need) }
+  for tapped in taps + [Tap.not_sure, :not_sure] {
+    if form.own.next_question(third) is none { break }
+    tap(edit form, third, Side.from_name(tapped.name))
   }
 
-  asked = answer_all(edit answers, topic, _ => Side.first).map(it => it.0)
+  asked = answer_topic(edit form, topic, (_, _) => Side.first)
   expect asked.size == 8
-  for i in 1..asked.size { expect asked[i] != asked[i - 1] }
+  for i in 1..asked.size { expect asked[i].0 != asked[i - 1].0 }
 }
 
 test "after a miss, each on my own takes two more questions, and help takes none" (topic: Topic) {
   wishes = Map.of(topic.needs(), need => (need, Wish.all[each(0..2)]))
-  var answers = Answers(), asked = List<Need>()
-  missed = Drill.all[each(0..4)]
-  for drill in Drill.all {
-    answers.add_practice_reply(
-      drill,
-      if drill == missed { none } else { drill.expected },
-      Clock.now(),
-    )
-  }
-
-  while answers.prompts(topic).first() is some(:about(need, question)) {
-    tapped = Side.all.first_where(side => question.wish_at(side) == wishes[need])
-    expect answers.add_reply(need, Reply { question, tapped, at: Clock.now() })
-    asked.push(need)
-  }
-
+  var taps = expected_sides
+  taps[each(0..4)] = none
+  var form = practiced_form(taps: taps)
+  asked = answer_topic(edit form, topic, (need, question) => side_for(question, wishes[need]))
   for need, wish in wishes {
-    expect answers.standing(need) == :firm(wish)
-    expect asked.count(it => it == need) == if wish == :help { 2 } else { 4 }
+    expect form.own.standing(need) == :firm(wish)
+    expect asked.count(it => it.0 == need) == if wish == :help { 2 } else { 4 }
   }
 }

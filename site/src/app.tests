@@ -1,5 +1,5 @@
 import test_tabs { BoundingBox, becomes_true, css, open_tab }
-import ./helpers { answer, footings, heading, open_filled_form, open_topic }
+import ./testing/pages { answer, footings, heading, open_filled_form, open_topic }
 
 with test_tabs
 

@@ -1,6 +1,6 @@
 // Aphasia makes it hard to guess the rest of a word, so none may be cut off.
 import test_tabs { BoundingBox, BrowserTab, css, open_tab }
-import ./helpers { answer, be_helper, go_to, open_topic, want }
+import ./testing/pages { answer, be_helper, go_to, open_topic, want }
 
 with test_tabs
 

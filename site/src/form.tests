@@ -1,24 +1,7 @@
 import json
-import ./helpers { practiced_form }
-import ./questions { opposite }
+import ./testing/forms { practiced_form, say, saying }
 
 const sam = Answerer.helper("Sam")
-
-// The step that answers the question that's due about a need.
-fn saying(form: Form, need: Need, wish: Wish) -> Step {
-  for prompt in form.own.prompts(need.topic) {
-    if prompt is :about(about, question) and about == need {
-      side = if wish == :help { question.help_side } else { opposite(question.help_side) }
-      return :reply(need, Reply { question, tapped: side, at: Clock.now() })
-    }
-  }
-
-  panic("nothing is being asked")
-}
-
-fn say(edit form: Form, need: Need, wishes: [Wish]) {
-  for wish in wishes { form.apply(:me, saying(form, need, wish)) }
-}
 
 test "a helper who agrees with one answer doesn't make it firm" {
   var form = practiced_form()
@@ -133,7 +116,7 @@ test "a reply about a need is taken only after the person has finished a current
   }
 
   for drill in Drill.all {
-    say(edit form, :bags, [:help])
+    form.apply(:me, saying(form, :bags, :help))
     expect form.statements().is_empty()
     form.apply(:me, :practice(drill, drill.expected, Clock.now()))
   }

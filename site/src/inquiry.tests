@@ -1,25 +1,24 @@
-import ./questions { Way, opposite }
+import ./questions { Way }
+import ./testing/forms { side_for }
 
 const plain_opening = Opening { style: :plain, help_side: :first }
 
-fn tap(edit inquiry: Inquiry, side: Side?, is_shaky: Bool = false) {
+fn add_tap(edit inquiry: Inquiry, side: Side?, is_shaky: Bool = false) {
   question = inquiry.next_question(plain_opening) else panic("nothing is being asked")
   expect inquiry.add(plain_opening, Reply { question, tapped: side, at: Clock.now() }, is_shaky)
 }
 
 // Answers each question with the next wish, wherever that choice is.
-fn say(edit inquiry: Inquiry, wishes: [Wish?], is_shaky: Bool = false) {
+fn add_wishes(edit inquiry: Inquiry, wishes: [Wish?], is_shaky: Bool = false) {
   for wish in wishes {
     question = inquiry.next_question(plain_opening) else panic("nothing is being asked")
-    side =
-      wish.map(it => if it == :help { question.help_side } else { opposite(question.help_side) })
-    tap(edit inquiry, side, is_shaky: is_shaky)
+    add_tap(edit inquiry, side_for(question, wish), is_shaky: is_shaky)
   }
 }
 
 fn after_saying(wishes: [Wish?]) -> Inquiry {
   var inquiry = Inquiry()
-  say(edit inquiry, wishes)
+  add_wishes(edit inquiry, wishes)
   inquiry
 }
 
@@ -35,7 +34,7 @@ expect after_saying([:alone, none]).standing() == :open(:unsure)
 test "two replies out of three aren't enough after a conflict" {
   var inquiry = after_saying([:help, :alone, :alone])
   expect inquiry.standing() == :open(:mixed)
-  say(edit inquiry, [:alone])
+  add_wishes(edit inquiry, [:alone])
   expect inquiry.standing() == :firm(:alone)
   expect inquiry.has_wavered()
   expect ways(inquiry) == [:yes_or_no, :pictures, :sentence, :sorting]
@@ -59,9 +58,9 @@ test "a reopened need takes two new replies, even if it was halfway through a ro
   var inquiry = after_saying([:help])
   inquiry.reopen()
   expect inquiry.standing() == :open(:reopened)
-  say(edit inquiry, [:help])
+  add_wishes(edit inquiry, [:help])
   expect inquiry.standing() == :open(:asked_once)
-  say(edit inquiry, [:help])
+  add_wishes(edit inquiry, [:help])
   expect inquiry.standing() == :firm(:help)
 }
 
@@ -75,7 +74,7 @@ test "tapping one side confirms nothing, however often the need is reopened" (si
   var inquiry = Inquiry()
   for _ in 0..4 {
     while inquiry.next_question(plain_opening) is not none {
-      tap(edit inquiry, side)
+      add_tap(edit inquiry, side)
       expect inquiry.standing() is :open(_)
     }
 
@@ -92,12 +91,12 @@ test "whatever came before, meaning one thing twice after a fresh start makes it
   var inquiry = Inquiry()
   for side in earlier {
     if inquiry.next_question(plain_opening) is none { inquiry.reopen() }
-    tap(edit inquiry, side)
+    add_tap(edit inquiry, side)
     expect inquiry.replies_that_count() <= 4
   }
 
   inquiry.reopen()
-  say(edit inquiry, [wish, wish])
+  add_wishes(edit inquiry, [wish, wish])
   expect inquiry.standing() == :firm(wish)
 }
 
@@ -106,7 +105,7 @@ test "replies that differ are settled only by two that agree, and that come afte
   var inquiry = Inquiry(), said = List<Wish>()
   while inquiry.next_question(plain_opening) is not none {
     meaning = meanings[each(0..3)]
-    say(edit inquiry, [meaning])
+    add_wishes(edit inquiry, [meaning])
     if meaning is some(wish) { said.push(wish) }
     match said {
       [:help, :alone, one, other] | [:alone, :help, one, other] if one == other => {
@@ -131,13 +130,13 @@ test "after a shaky on my own twice, the next two replies decide, and there's no
 
   (wishes, after_third, at_end) = endings[each(0..7)]
   var inquiry = Inquiry()
-  say(edit inquiry, [:alone], is_shaky: shaky_at == 0)
+  add_wishes(edit inquiry, [:alone], is_shaky: shaky_at == 0)
   expect inquiry.standing() == :open(:asked_once)
-  say(edit inquiry, [:alone], is_shaky: shaky_at == 1)
+  add_wishes(edit inquiry, [:alone], is_shaky: shaky_at == 1)
   expect inquiry.standing() == :open(:needs_four)
-  say(edit inquiry, wishes[..1], is_shaky: each(false, true))
+  add_wishes(edit inquiry, wishes[..1], is_shaky: each(false, true))
   expect inquiry.standing() == after_third
-  say(edit inquiry, wishes[1..], is_shaky: each(false, true))
+  add_wishes(edit inquiry, wishes[1..], is_shaky: each(false, true))
   expect inquiry.standing() == at_end
   expect inquiry.next_question(plain_opening) is none
 }
@@ -152,9 +151,9 @@ test "in a second round, on my own twice is enough only if neither of those two 
   (first_round, doubt) = openings[each(0..3)]
   (third, fourth) = (each(false, true), each(false, true))
   var inquiry = Inquiry()
-  say(edit inquiry, first_round, is_shaky: each(false, true))
-  say(edit inquiry, [:alone], is_shaky: third)
-  say(edit inquiry, [:alone], is_shaky: fourth)
+  add_wishes(edit inquiry, first_round, is_shaky: each(false, true))
+  add_wishes(edit inquiry, [:alone], is_shaky: third)
+  add_wishes(edit inquiry, [:alone], is_shaky: fourth)
   expect inquiry.standing() == if third or fourth { :open(doubt) } else { :firm(:alone) }
   expect inquiry.next_question(plain_opening) is none
 }
@@ -162,11 +161,11 @@ test "in a second round, on my own twice is enough only if neither of those two 
 test "four shaky replies from a fresh start are in four ways, whichever style they begin in" {
   var inquiry = Inquiry()
   for _ in 0..each(0..3) {
-    say(edit inquiry, [none])
+    add_wishes(edit inquiry, [none])
     inquiry.reopen()
   }
 
-  say(edit inquiry, [:alone, :alone, :alone, :alone], is_shaky: true)
+  add_wishes(edit inquiry, [:alone, :alone, :alone, :alone], is_shaky: true)
   expect inquiry.standing() == :firm(:alone)
   expect Set.of(ways(inquiry).reversed()[..4]).size == 4
 }

@@ -1,6 +1,6 @@
 // Someone with aphasia may go by the pictures alone, so each has to mean what its words do.
 import test_tabs { BrowserTab, css, open_tab }
-import ./helpers {
+import ./testing/pages {
   answer, be_helper, drawing, footings, hand_over, heading, no_miss, open_topic, statements,
 }
 

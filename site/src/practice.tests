@@ -1,4 +1,4 @@
-const no_miss: List<Side?> = [Side.first, Side.second, Side.second, Side.first]
+import ./testing/forms { expected_sides }
 
 fn tap_each(edit practices: Practices, taps: [Side?], at: Moment) {
   for tapped in taps {
@@ -16,15 +16,15 @@ test "anything but the expected choice is a miss" {
   choices: List<Side?> = [Side.first, Side.second, none]
   taps = List.filled_by(4, _ => choices[each(0..3)])
   practice = after_tapping(taps).latest_finished() else panic("it isn't finished")
-  expect practice.has_miss() == (taps != no_miss)
-  expect practice.hits(:yes_or_no) == [0, 1].count(i => taps[i] == no_miss[i])
-  expect practice.hits(:pictures) == [2, 3].count(i => taps[i] == no_miss[i])
+  expect practice.has_miss() == (taps != expected_sides)
+  expect practice.hits(:yes_or_no) == [0, 1].count(i => taps[i] == expected_sides[i])
+  expect practice.hits(:pictures) == [2, 3].count(i => taps[i] == expected_sides[i])
 }
 
 test "a practice lasts 12 hours from its first reply, and can't be retaken sooner" {
   began = Clock.now()
   var practices = after_tapping([none])
-  tap_each(edit practices, no_miss[1..], began + 11h)
+  tap_each(edit practices, expected_sides[1..], began + 11h)
   finished = practices.finished()
   for drill in Drill.all { practices.add(drill, drill.expected, began + 12h - 1ms) }
   expect practices.finished() == finished and finished.size == 1
@@ -38,8 +38,8 @@ test "an unfinished practice carries on while it's current, and then starts agai
   expect practices.due(began + 11h) == :ride
   practices.add(:ride, :first, began + 12h)
   expect practices.finished().is_empty()
-  tap_each(edit practices, no_miss, began + 12h)
-  expect practices.finished() == [Practice { began: began + 12h, taps: no_miss }]
+  tap_each(edit practices, expected_sides, began + 12h)
+  expect practices.finished() == [Practice { began: began + 12h, taps: expected_sides }]
 }
 
 test "a reply that's sent twice counts once" {
@@ -49,7 +49,7 @@ test "a reply that's sent twice counts once" {
 }
 
 test "setting the date back a little brings no retake, but a practice in the wrong year is over" {
-  practices = after_tapping(no_miss)
+  practices = after_tapping(expected_sides)
   expect practices.due(Clock.now() - 1h) is none
   expect practices.due(Clock.now() - 365 * 24h) == :is_bus
 }

@@ -1,6 +1,6 @@
 // Whole visits, from the practice to the request. A page test begins at 9:00 on Mar 1, 2027.
 import test_tabs { BrowserTab, css, in_row, open_tab, wait }
-import ./helpers {
+import ./testing/pages {
   answer, be_helper, cue_line, footings, hand_over, heading, no_miss, open_topic, statements,
 }
 

@@ -1,7 +1,7 @@
 // The proofs start from the steps that the form is handed, and end at its statements. This compares
 // the whole page, from taps to the request, with a plain model that's written from README.md.
 import test_tabs { BrowserTab, css, in_row, wait }
-import ./helpers { answer, be_helper, choices, hand_over, heading, no_miss, open_topic }
+import ./testing/pages { answer, be_helper, choices, hand_over, heading, no_miss, open_topic }
 import ./needs { Pace }
 
 with test_tabs

@@ -1,29 +1,18 @@
 import messages
 import ./form { Answerer }
-import ./helpers { practiced_form }
 import ./needs { Topic }
-import ./practice { Drill }
-import ./questions { Question, Side, opposite }
+import ./questions { Side }
+import ./testing/forms { answer_topic, practiced_form, side_for, tap }
 
 // Unlike a browser, this names the time zone after a date.
 with Intl = messages.English {}
 
-fn answer_topic(edit form: Form, topic: Topic, choose: fn(Need, Question) -> Side?) {
-  while form.own.prompts(topic).first() is some(:about(need, question)) {
-    form.apply(:me, :reply(need, Reply {
-      question,
-      tapped: choose(need, question),
-      at: Clock.now(),
-    }))
-  }
-}
-
 test "the text has each statement in its part, with its footing" {
   var form = practiced_form()
-  answer_topic(edit form, :calls, (need, question) => {
+  _ = answer_topic(edit form, :calls, (need, question) => {
     if need == :ringing { return none }
     says_help = need == :doctor or question.way == :yes_or_no
-    if says_help { question.help_side } else { opposite(question.help_side) }
+    side_for(question, if says_help { :help } else { :alone })
   })
 
   form.apply(:me, :set_pace(:calls, :weekly))
@@ -64,7 +53,7 @@ test "tapping one spot throughout leaves all nine needs open, and the reader is 
   (across, down) = (each(Side.first, Side.second), each(Side.first, Side.second))
   var form = practiced_form()
   for topic in Topic.all {
-    answer_topic(edit form, topic, (_, question) => if question.layout == :across {
+    _ = answer_topic(edit form, topic, (_, question) => if question.layout == :across {
       across
     } else {
       down
@@ -77,14 +66,12 @@ test "tapping one spot throughout leaves all nine needs open, and the reader is 
 
 test "being unsure throughout isn't called a habit of tapping" {
   var form = practiced_form()
-  for topic in Topic.all { answer_topic(edit form, topic, (_, _) => none) }
+  for topic in Topic.all { _ = answer_topic(edit form, topic, (_, _) => none) }
   expect notes(form) == ["Practice on Mar 1, 2027 UTC: yes or no 2 of 2, pictures 2 of 2."]
 }
 
 test "the practice's taps count toward no other note" {
-  var form = Form()
-  for drill in Drill.all { form.apply(:me, :practice(drill, Side.first, Clock.now())) }
-  question = form.own.next_question(:food) else panic("a new need has a question")
-  form.apply(:me, :reply(:food, Reply { question, tapped: :first, at: Clock.now() }))
+  var form = practiced_form(taps: [:first, :first, :first, :first])
+  tap(edit form, :food, :first)
   expect notes(form)[1..] == ["Practice on Mar 1, 2027 UTC: yes or no 1 of 2, pictures 1 of 2."]
 }

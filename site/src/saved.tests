@@ -1,5 +1,5 @@
 import test_tabs { BrowserTab, TabStorageArea, css, open_tab, role }
-import ./helpers { answer, heading, no_miss, open_filled_form, open_topic, press_again }
+import ./testing/pages { answer, heading, no_miss, open_filled_form, open_topic, press_again }
 
 with test_tabs
 

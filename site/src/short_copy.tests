@@ -1,16 +1,5 @@
-import ./helpers { practiced_form }
-import ./practice { Drill }
-import ./questions { Reply, Wish, opposite }
-
-// Gives each of these to the question that's due about a need. None is Not sure.
-fn say(edit form: Form, need: Need, wishes: [Wish?]) {
-  for wish in wishes {
-    question = form.own.next_question(need) else panic("no question is due")
-    tapped =
-      wish.map(it => if it == :help { question.help_side } else { opposite(question.help_side) })
-    form.apply(:me, :reply(need, Reply { question, tapped, at: Clock.now() }))
-  }
-}
+import ./questions { Wish }
+import ./testing/forms { practiced_form, say }
 
 fn settle(edit form: Form, needs: [Need], wish: Wish) {
   for need in needs { say(edit form, need, [wish, wish]) }
@@ -57,8 +46,7 @@ test "a need that was skipped or reopened isn't a no" {
 }
 
 test "after a miss, no help wanted takes four answers about each need" {
-  var form = Form()
-  for drill in Drill.all { form.apply(:me, :practice(drill, none, Clock.now())) }
+  var form = practiced_form(taps: [none, none, none, none])
   settle(edit form, Topic.calls.needs(), :alone)
   for need in Topic.calls.needs() {
     expect calls_line(form) == "Calls: not settled yet."

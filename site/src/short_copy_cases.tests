@@ -1,6 +1,8 @@
 // Whole visits, from the practice to the short copy.
 import test_tabs { BrowserTab, css, open_tab, wait }
-import ./helpers { answer, be_helper, copy_short, go_to, hand_over, heading, open_topic, want }
+import ./testing/pages {
+  answer, be_helper, copy_short, go_to, hand_over, heading, open_topic, want,
+}
 import ./screens/sheet { Copier }
 
 with test_tabs

@@ -1,6 +1,6 @@
 import clock { FakeClock }
 import test_tabs { BrowserTab, css, open_tab, wait }
-import ./helpers { answer, be_helper, heading, no_miss }
+import ./testing/pages { answer, be_helper, heading, no_miss }
 
 with test_tabs
 

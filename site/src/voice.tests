@@ -1,5 +1,5 @@
 import test_tabs { BrowserTab, css, open_tab, wait }
-import ./helpers { answer, be_helper, footings, open_filled_form, open_topic }
+import ./testing/pages { answer, be_helper, footings, open_filled_form, open_topic }
 
 const on_device = Voice { name: "Ann", language: "en-GB", is_on_device: true }
 const on_server = Voice { name: "Cloud", language: "en-US", is_on_device: false }

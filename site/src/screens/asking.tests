@@ -1,6 +1,6 @@
 // The practice, as the person meets it.
 import test_tabs { css, open_tab, wait }
-import ../helpers {
+import ../testing/pages {
   answer, be_helper, choices, cue_line, drawn_choices, footings, hand_over, heading, no_miss,
   open_topic,
 }

@@ -1,5 +1,5 @@
 import test_tabs { css, open_tab }
-import ../helpers {
+import ../testing/pages {
   answer, be_helper, choices, drawn_choices, footings, hand_over, heading, open_filled_form,
   open_topic,
 }

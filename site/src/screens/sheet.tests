@@ -1,5 +1,5 @@
 import test_tabs { BrowserTab, css, open_tab }
-import ../helpers { answer, be_helper, heading, open_filled_form }
+import ../testing/pages { answer, be_helper, heading, open_filled_form }
 
 with test_tabs
 

@@ -1,5 +1,5 @@
 import test_tabs { css, open_tab }
-import ../helpers {
+import ../testing/pages {
   answer, choices, drawing, drawn_choices, footings, heading, open_topic, statements,
 }
 

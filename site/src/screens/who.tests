@@ -1,5 +1,5 @@
 import test_tabs { css, open_tab, wait }
-import ../helpers {
+import ../testing/pages {
   answer, be_helper, drawing, drawn_choices, hand_over, heading, open_topic, statements,
 }
 

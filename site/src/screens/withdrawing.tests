@@ -1,6 +1,6 @@
 // Help that took two answers doesn't go on one.
 import test_tabs { BrowserTab, css, open_tab, wait }
-import ../helpers {
+import ../testing/pages {
   answer, copy_short, cue_line, drawn_choices, go_to, heading, open_topic, press_again, want,
 }
 import ../needs { Topic }

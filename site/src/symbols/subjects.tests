@@ -1,6 +1,6 @@
 // Someone who can't read the words knows what's being asked about only by its drawing.
 import test_tabs { BrowserTab, css, open_tab }
-import ../helpers { answer, be_helper, hand_over, heading, no_miss, open_topic }
+import ../testing/pages { answer, be_helper, hand_over, heading, no_miss, open_topic }
 
 with test_tabs
 

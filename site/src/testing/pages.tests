@@ -1,19 +1,8 @@
-// Steps that the tests share.
+// What the page tests share: ways to tap through the page, and to read back what it shows.
 import test_tabs { BrowserTab, css, open_tab, wait }
-import ./form { Form }
-import ./needs { Need }
-import ./practice { Drill }
+import ../needs { Need }
 
-// A new form, with a practice that has just been finished with no miss.
-pub fn practiced_form() -> Form {
-  var form = Form()
-  for drill in Drill.all {
-    form.apply(:me, :practice(drill, drill.expected, Clock.now()))
-  }
-
-  form
-}
-
+// The labels that get through the practice with no miss.
 pub const no_miss: List<Text> = ["Yes", "No", "Food", "Bus"]
 
 // Opens a topic as the person, and gives these replies to the practice.
