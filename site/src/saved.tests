@@ -1,12 +1,10 @@
 import test_tabs { BrowserTab, TabStorageArea, css, open_tab, role }
-import ./testing/pages { answer, heading, no_miss, open_filled_form, open_topic, press_again }
+import ./testing/pages {
+  answer, begin_erasing, erase_everything, heading, no_miss, open_filled_form, open_topic,
+  press_again,
+}
 
 with test_tabs
-
-fn begin_erasing(tab: BrowserTab) {
-  tab.click("For family and helpers")
-  tab.click("Erase everything")
-}
 
 fn stored_texts(tab: BrowserTab) -> List<Text> {
   TabStorageArea.all.flat_map(area => tab.stored_keys(area).filter_map(it => tab.stored(area, it)))
@@ -85,9 +83,7 @@ test "damaged answers are reported, and erasing removes the copy that's kept of 
   tab.store(:unsent, key, "not a form")
   tab.reload()
   expect tab.has_text(role(:alert), "could not be read")
-  begin_erasing(tab)
-  tab.click("Erase them")
-  tab.click("Empty the form")
+  erase_everything(tab)
   expect tab.stored_keys(:unsent).filter(it => it.starts_with(key)) == [key]
 }
 
@@ -107,9 +103,7 @@ test "erasing takes two answers" {
   tab.click("Erase them")
   tab.click("Leave it as it is")
   expect tab.count(css(".mark")) == 3
-  tab.click("Erase everything")
-  tab.click("Erase them")
-  tab.click("Empty the form")
+  erase_everything(tab)
   expect heading(open_tab("/?screen=request")) == "Nothing to check yet."
 }
 
@@ -132,9 +126,7 @@ test "erasing leaves no name, no advice and no sitting for the next person" {
   for name in ["Ada", "Sam"] { expect (tab.stored(:unsent, key) else "").contains(name) }
   expect tab.is_visible(css(".who"))
 
-  begin_erasing(tab)
-  tab.click("Erase them")
-  tab.click("Empty the form")
+  erase_everything(tab)
   for name in ["Ada", "Sam"] {
     expect tab.stored_keys(:unsent).all(it => not (tab.stored(:unsent, it) else "").contains(name))
   }
@@ -145,9 +137,7 @@ test "erasing leaves no name, no advice and no sitting for the next person" {
 test "what's erased stays erased, even if the device is full" {
   tab = open_filled_form()
   tab.set_storage_full(true)
-  begin_erasing(tab)
-  tab.click("Erase them")
-  tab.click("Empty the form")
+  erase_everything(tab)
   tab.reload()
   expect tab.texts(css(".mark")).is_empty()
 }
@@ -167,9 +157,7 @@ test "erasing leaves no name or answer anywhere, whatever state the storage is i
 
   tab.set_storage_full(each(false, true))
   expect stored_texts(tab).any(text => text.contains("Sam"))
-  begin_erasing(tab)
-  tab.click("Erase them")
-  tab.click("Empty the form")
+  erase_everything(tab)
   expect tab.count(css(".mark")) == 0
   expect not stored_texts(tab).any(text => text.contains("Sam") or text.contains("rounds"))
 }

@@ -1,7 +1,7 @@
 // Whole visits, from the practice to the short copy.
 import test_tabs { BrowserTab, css, open_tab, wait }
 import ./testing/pages {
-  answer, be_helper, copy_short, go_to, hand_over, heading, open_topic, want,
+  answer, be_helper, copy_short, go_to, hand_over, heading, open_topic, stored_form, want,
 }
 import ./screens/sheet { Copier }
 
@@ -149,11 +149,11 @@ test "it has what another tab has just changed, and changes nothing itself" {
   other = open_topic("Shopping", practice: [])
   other.click("Ask again about buying food")
   answer(other, ["Answer again"])
-  stored = tab.stored(:unsent, "support-request") else panic("nothing is saved")
+  stored = stored_form(tab)
   screen = tab.texts(css("article"))
   expect copy_short(tab)[1]
     == "Shopping: help carrying bags (once a week). Not settled: buying food."
-  expect tab.stored(:unsent, "support-request") == stored and tab.texts(css("article")) == screen
+  expect stored_form(tab) == stored and tab.texts(css("article")) == screen
 }
 
 test "the two buttons share a notice, which lasts from the later tap" {

@@ -1,8 +1,8 @@
 // The practice, as the person meets it.
 import test_tabs { css, open_tab, wait }
 import ../testing/pages {
-  answer, be_helper, choices, cue_line, drawn_choices, footings, hand_over, heading, no_miss,
-  open_topic,
+  answer, be_helper, choices, cue_line, drawn_choices, erase_everything, footings, hand_over,
+  heading, no_miss, open_topic,
 }
 
 with test_tabs
@@ -67,16 +67,8 @@ test "how often, the summary and the review need no practice" {
 test "a practice isn't a statement, and erasing the form erases it" {
   tab = open_topic("Calls")
   expect heading(open_tab("/?screen=review")) == "Nothing to check yet."
-  for label in [
-    "Home",
-    "For family and helpers",
-    "Erase everything",
-    "Erase them",
-    "Empty the form",
-  ] {
-    tab.click(label)
-  }
-
+  tab.click("Home")
+  erase_everything(tab)
   expect cue_line(open_topic("Calls", practice: [])) == "Practice. 1 of 4."
 }
 

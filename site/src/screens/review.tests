@@ -1,7 +1,7 @@
 import test_tabs { css, open_tab }
 import ../testing/pages {
   answer, be_helper, choices, drawn_choices, footings, hand_over, heading, open_filled_form,
-  open_topic,
+  open_topic, while_frozen,
 }
 
 with test_tabs
@@ -71,14 +71,10 @@ test "an empty form has nothing to check" {
 test "Change it is heard, even if another tab has just kept the same statement" {
   tab = open_filled_form()
   tab.click("Check my request")
-
-  // Another browser keeps the first statement, and its save reaches this tab without a word, as it
-  // does a tab that's frozen.
-  other = open_tab("/", browser: "other")
-  other.store(:unsent, "support-request", tab.stored(:unsent, "support-request"))
-  other.click("Check my request")
-  answer(other, ["I had the stroke", "Keep it"])
-  tab.store(:unsent, "support-request", other.stored(:unsent, "support-request"), is_heard: false)
+  while_frozen(tab, other => {
+    other.click("Check my request")
+    answer(other, ["I had the stroke", "Keep it"])
+  })
 
   expect heading(tab) == "I want help buying food."
   answer(tab, ["Change it", "Answer again"])

@@ -1,7 +1,8 @@
 // Help that took two answers doesn't go on one.
-import test_tabs { BrowserTab, css, open_tab, wait }
+import test_tabs { BrowserTab, css, wait }
 import ../testing/pages {
-  answer, copy_short, cue_line, drawn_choices, go_to, heading, open_topic, press_again, want,
+  answer, copy_short, cue_line, drawn_choices, go_to, heading, open_topic, press_again, stored_form,
+  want, while_frozen,
 }
 import ../needs { Topic }
 
@@ -86,10 +87,6 @@ fn back_out(tab: BrowserTab, way: WayOut) {
   }
 }
 
-fn stored(tab: BrowserTab) -> Text {
-  tab.stored(:unsent, "support-request") else panic("nothing is saved")
-}
-
 test "in the review, backing out changes nothing, whether or not the statement was checked" {
   tab = review_three_wishes()
   is_checked = each(false, true)
@@ -98,11 +95,11 @@ test "in the review, backing out changes nothing, whether or not the statement w
     tab.click("Check again")
   }
 
-  earlier = stored(tab)
+  earlier = stored_form(tab)
   answer(tab, ["Change it"])
   way = WayOut.all[each(0..4)]
   back_out(tab, way)
-  expect stored(tab) == earlier
+  expect stored_form(tab) == earlier
   if way is :keep | :skip { expect heading(tab) == "I want help carrying bags." }
   go_to(tab, "Check my request")
   expect heading(tab)
@@ -137,7 +134,7 @@ fn full_copy(tab: BrowserTab) -> Text {
 
 test "Ask again beside firm help asks the second question, and backing out changes nothing" {
   tab = checked_summary()
-  earlier = (full_copy(tab), stored(tab))
+  earlier = (full_copy(tab), stored_form(tab))
   expect earlier.0.contains("I want help carrying bags.")
   go_to(tab, "Shopping")
   tab.click("Ask again about carrying bags")
@@ -148,7 +145,7 @@ test "Ask again beside firm help asks the second question, and backing out chang
   back_out(tab, way)
   if way == :home { tab.click("Shopping") }
   expect heading(tab) == "Shopping. Thank you."
-  expect (full_copy(tab), stored(tab)) == earlier
+  expect (full_copy(tab), stored_form(tab)) == earlier
 }
 
 test "after Ask again, Answer again reopens the need, and How often goes with it" {
@@ -229,14 +226,12 @@ test "one tap beside an old answer doesn't withdraw help that another tab has si
     tab.click("Check again")
   }
 
-  // Another browser's save reaches this tab without a word, as it does a tab that's frozen.
-  other = open_tab("/", browser: "other")
-  other.store(:unsent, "support-request", stored(tab))
-  other.click("Shopping")
-  answer(other, ["I had the stroke"])
-  other.click("Ask again about buying food")
-  answer(other, ["with help", "Help, please"])
-  tab.store(:unsent, "support-request", stored(other), is_heard: false)
+  while_frozen(tab, other => {
+    other.click("Shopping")
+    answer(other, ["I had the stroke"])
+    other.click("Ask again about buying food")
+    answer(other, ["with help", "Help, please"])
+  })
 
   expect tab.is_visible("I want to buy food on my own.")
   if is_reviewing { answer(tab, ["Change it"]) } else { tab.click("Ask again about buying food") }

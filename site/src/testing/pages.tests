@@ -68,6 +68,31 @@ pub fn copy_short(tab: BrowserTab) -> List<Text> {
   (tab.copied() else "").split('\n').list().map(line => Text(line))
 }
 
+// Opens the dialog that erases, from the first screen.
+pub fn begin_erasing(tab: BrowserTab) {
+  if not tab.is_visible("Erase everything") { tab.click("For family and helpers") }
+  tab.click("Erase everything")
+}
+
+pub fn erase_everything(tab: BrowserTab) {
+  begin_erasing(tab)
+  tab.click("Erase them")
+  tab.click("Empty the form")
+}
+
+pub fn stored_form(tab: BrowserTab) -> Text {
+  tab.stored(:unsent, "support-request") else panic("nothing is saved")
+}
+
+// Has another tab change the form, from its first screen. The save reaches `tab` without a word, as
+// it does a tab that's frozen, so its screen is then out of date.
+pub fn while_frozen(tab: BrowserTab, change: fn(BrowserTab)) {
+  other = open_tab("/", browser: "other")
+  other.store(:unsent, "support-request", stored_form(tab))
+  change(other)
+  tab.store(:unsent, "support-request", stored_form(other), is_heard: false)
+}
+
 // Leaves the first screen open on a form with one statement of each kind, and with the person
 // answering.
 pub fn open_filled_form() -> BrowserTab {
