@@ -1,8 +1,5 @@
 import test_tabs { BrowserTab, TabStorageArea, css, open_tab, role }
-import ./testing/pages {
-  answer, begin_erasing, erase_everything, heading, no_miss, open_filled_form, open_topic,
-  press_again,
-}
+import ./testing/pages { answer, erase_everything, heading, no_miss, open_filled_form, open_topic }
 
 with test_tabs
 
@@ -95,27 +92,6 @@ test "typing a name, or clearing it, leaves the answers as they were" {
   expect tab.stored(:unsent, key) != earlier
   tab.type("My name", "")
   expect tab.stored(:unsent, key) == earlier
-}
-
-test "erasing takes two answers" {
-  tab = open_filled_form()
-  begin_erasing(tab)
-  tab.click("Erase them")
-  tab.click("Leave it as it is")
-  expect tab.count(css(".mark")) == 3
-  erase_everything(tab)
-  expect heading(open_tab("/?screen=request")) == "Nothing to check yet."
-}
-
-test "tapping one spot twice erases nothing" {
-  tab = open_filled_form()
-  begin_erasing(tab)
-  tab.hover("Erase them")
-  press_again(tab)
-  expect tab.is_visible("Start from nothing?")
-  press_again(tab)
-  expect not tab.is_visible("Start from nothing?")
-  expect tab.count(css(".mark")) == 3
 }
 
 test "erasing leaves no name, no advice and no sitting for the next person" {

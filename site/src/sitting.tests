@@ -1,6 +1,6 @@
 import clock { FakeClock }
 import test_tabs { BrowserTab, css, open_tab, wait }
-import ./testing/pages { answer, be_helper, heading, no_miss }
+import ./testing/pages { answer, be_helper, heading, no_miss, open_topic }
 
 with test_tabs
 
@@ -32,6 +32,16 @@ fn give_an_answer(tab: BrowserTab, who: Answerer) {
 }
 
 fn is_sitting(tab: BrowserTab) -> Bool { tab.is_visible(css(".who")) }
+
+test "an answer keeps the person's questions going, until half an hour passes with none" {
+  tab = open_topic("Calls")
+  wait(29m)
+  answer(tab, ["Yes"])
+  wait(29m)
+  expect heading(tab) == "Do you want help calling family?"
+  wait(2m)
+  expect heading(tab) == "Who is answering?"
+}
 
 test "anyone's sitting ends after half an hour, counted from their last answer" {
   (who, gives_an_answer) = (anyone[each(0..3)], each(false, true))

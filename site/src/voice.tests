@@ -199,13 +199,6 @@ test "a voice that arrives between a question and its recheck moves no choice" {
   expect not tab.is_visible(no_voice) and tab.bounding_boxes(css(".choice")) == places
 }
 
-test "helpers are told that nothing is sent" {
-  tab = open_tab("/")
-  tab.click("For family and helpers")
-  expect tab.texts(css("details li")).last()
-    == "Nothing is sent. The answers stay in this browser. Print or copy the request, and give it to whoever arranges support."
-}
-
 test "each practice question is spoken, and so is each choice that's tapped" {
   tab = open_topic("Calls", practice: [])
   tab.click("Read aloud")

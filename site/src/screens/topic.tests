@@ -96,7 +96,7 @@ test "progress rises with each reply, and a conflict doesn't set it back" {
   expect seen == ["16", "33", "50", "66", "66", "83"]
 }
 
-test "asking again reopens a firm answer, but carries on with one that was only skipped" {
+test "Ask again reopens a firm on my own at once, but carries on with a need that was only skipped" {
   tab = open_topic("Outings")
   answer(tab, ["No", "No", "Skip", "On my own", "Skip"])
   tab.click("Ask again about going for a walk")

@@ -1,4 +1,4 @@
-import test_tabs { css, open_tab, wait }
+import test_tabs { css, open_tab }
 import ../testing/pages {
   answer, be_helper, drawing, drawn_choices, hand_over, heading, open_topic, statements,
 }
@@ -13,16 +13,6 @@ test "a new sitting asks who is answering, and then carries on where the last on
   expect tab.is_disabled("Next")
   answer(tab, ["I had the stroke"])
   expect heading(tab) == "Do you want help calling family?"
-}
-
-test "half an hour with no answer ends the sitting" {
-  tab = open_topic("Calls")
-  wait(29m)
-  answer(tab, ["Yes"])
-  wait(29m)
-  expect heading(tab) == "Do you want help calling family?"
-  wait(2m)
-  expect heading(tab) == "Who is answering?"
 }
 
 test "a helper's answers leave the person's questions unanswered" {

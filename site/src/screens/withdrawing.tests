@@ -159,7 +159,7 @@ test "after Ask again, Answer again reopens the need, and How often goes with it
   expect status(tab) == "Draft. I have checked 2 of 3 statements."
 }
 
-test "Ask again acts at once beside anything else" {
+test "Ask again acts at once beside on my own, and beside How often" {
   (about, question) = each(
     ("buying food", "I want to buy food …"),
     ("how often", "How often do you want help with shopping?"),

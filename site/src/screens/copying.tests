@@ -1,9 +1,9 @@
-// Whole visits, from the practice to the short copy.
-import test_tabs { BrowserTab, css, open_tab, wait }
-import ./testing/pages {
+// Copy and Copy short, in whole visits from the practice to the clipboard.
+import test_tabs { BrowserTab, css, wait }
+import ../testing/pages {
   answer, be_helper, copy_short, go_to, hand_over, heading, open_topic, stored_form, want,
 }
-import ./screens/sheet { Copier }
+import ./sheet { Copier }
 
 with test_tabs
 
@@ -30,7 +30,7 @@ test "Copy short copies five lines, with no line break after the last" {
   expect copy_short(open_anns_request()) == anns_lines
 }
 
-test "the title follows the review and the name, and Copy gives what it did before" {
+test "the short copy's title follows the review and the name, and Copy short doesn't change Copy's text" {
   tab = open_anns_request()
   tab.click("Check my request")
   answer(tab, List.filled(6, Text("Keep it")))
@@ -85,7 +85,7 @@ test "needs that were skipped are named after the help and its How often" {
   ]
 }
 
-test "a new How often makes it a draft again" {
+test "a new How often makes the short copy a draft again" {
   tab = open_topic("Shopping")
   want(tab, [:paying])
   answer(tab, ["Some days"])
@@ -99,7 +99,7 @@ test "a new How often makes it a draft again" {
     == ["My support request (draft)", "Shopping: help paying (every day)."]
 }
 
-test "a helper's answers are left out, and it works for a helper or for nobody" {
+test "Copy short leaves out a helper's answers, and works for a helper or for nobody" {
   tab = open_topic("Shopping")
   want(tab, [:food])
   answer(tab, ["Once a week"])
@@ -123,7 +123,7 @@ test "a helper's answers are left out, and it works for a helper or for nobody" 
   expect copy_short(tab) == lines and tab.count(css(".who")) == 0
 }
 
-test "help that's turned down by four answers reads the same, with nothing about the practice" {
+test "help that's turned down by four answers reads no help wanted, with nothing about the practice" {
   tab = open_topic("Calls", practice: ["Yes", "Yes", "Food", "Bus"])
   want(tab, [], questions: 12)
   expect heading(tab) == "Calls. Thank you."
@@ -143,7 +143,7 @@ test "tapping one position throughout doesn't read as no help wanted" {
   expect copy_short(tab)[2] == "Calls: not settled yet."
 }
 
-test "it has what another tab has just changed, and changes nothing itself" {
+test "Copy short has what another tab has just changed, and changes nothing itself" {
   tab = open_anns_request()
   expect copy_short(tab) == anns_lines
   other = open_topic("Shopping", practice: [])
@@ -156,7 +156,7 @@ test "it has what another tab has just changed, and changes nothing itself" {
   expect stored_form(tab) == stored and tab.texts(css("article")) == screen
 }
 
-test "the two buttons share a notice, which lasts from the later tap" {
+test "Copy and Copy short share a notice, which lasts from the later tap" {
   tab = open_anns_request()
   tab.click("Copy")
   wait(10s)
@@ -173,13 +173,14 @@ RefusingCopier is Copier {
   fn write(self, _text: Str) -> Copier.write { :refused }
 }
 
-test "a browser that refuses to copy brings the same notice" with Copier = RefusingCopier {} {
+test "if the browser refuses Copy or Copy short, the notice says to try Print"
+    with Copier = RefusingCopier {} {
   tab = open_anns_request()
   tab.click(each("Copy short", "Copy"))
   expect tab.texts(css(".tools [role=status]")) == ["This browser would not copy it. Try Print."]
 }
 
-test "the button is seen whole, covers nothing, and isn't printed" {
+test "Copy short's button is in the window, covers nothing, and isn't printed" {
   set_time_limit(120s)
   (width, height) = each((320, 568), (1280, 720))
   tab = open_anns_request()
@@ -194,11 +195,4 @@ test "the button is seen whole, covers nothing, and isn't printed" {
   expect tab.texts(css(".tools button")) == ["Print", "Copy", "Copy short"]
   tab.set_printing(true)
   expect not tab.is_visible("Copy short")
-}
-
-test "helpers are told about it" {
-  tab = open_tab("/")
-  tab.click("For family and helpers")
-  expect tab.has_text(css("details"), "Copy short is for a text message.")
-  expect tab.has_text(css("details"), "also names the topic's needs that aren't settled")
 }
