@@ -1,5 +1,5 @@
 import test_tabs { BoundingBox, becomes_true, css, open_tab }
-import ./testing/pages { answer, footings, heading, open_filled_form, open_topic }
+import ./testing/pages { answer, footings, go_to, heading, open_filled_form, open_topic }
 
 with test_tabs
 
@@ -12,6 +12,22 @@ test "the first screen offers three topics, with three needs in each" {
 
 test "a wrong address shows the first screen" {
   expect heading(open_tab("/?screen=nowhere")) == "What help do you want?"
+}
+
+test "the window's title follows the screen, and the name on the request" {
+  tab = open_topic("Calls")
+  answer(tab, ["Yes"])
+  expect tab.title() == "Calls"
+  go_to(tab, "Check my request")
+  expect tab.title() == "Check my request"
+  tab.click("Rest")
+  expect tab.title() == "Take a rest"
+  go_to(tab, "See my request")
+  expect tab.title() == "My support request"
+  tab.type("My name", " Ann ")
+  expect tab.title() == "Support request from Ann"
+  tab.type("My name", "   ")
+  expect tab.title() == "My support request"
 }
 
 test "a screen opens at its top, and Back returns to the one before" {

@@ -1,6 +1,6 @@
 import clock { FakeClock }
 import test_tabs { BrowserTab, css, open_tab, wait }
-import ./testing/pages { answer, be_helper, heading, no_miss, open_topic }
+import ./testing/pages { answer, be_helper, cue_line, heading, no_miss, open_topic }
 
 with test_tabs
 
@@ -55,6 +55,26 @@ test "anyone's sitting ends after half an hour, counted from their last answer" 
   expect is_sitting(tab)
   wait(2s)
   expect heading(tab) == "Who is answering?"
+}
+
+test "Keep the help and Skip don't prolong a sitting, but Answer again does" {
+  (label, after_9, after_11) = each(
+    ("Keep the help", "Shopping. Thank you.", "Who is answering?"),
+    ("Skip", "Shopping. Thank you.", "Who is answering?"),
+    ("Answer again", "I want to buy food …", "I want to buy food …"),
+  )
+
+  tab = open_topic("Shopping")
+  answer(tab, ["Yes", "Skip", "Skip", "With a helper"])
+  expect (cue_line(tab), heading(tab)) == ("Last one.", "How often do you want help with shopping?")
+  answer(tab, ["Every day"])
+  wait(20m)
+  tab.click("Ask again about buying food")
+  answer(tab, [label])
+  wait(9m)
+  expect heading(tab) == after_9
+  wait(2m)
+  expect heading(tab) == after_11
 }
 
 test "the half hour runs on every screen, and in a hidden tab" {

@@ -3,7 +3,7 @@
 import test_tabs { BrowserTab, css, open_tab, wait }
 import ../testing/pages {
   answer, be_helper, choices, cue_line, drawn_choices, erase_everything, footings, hand_over,
-  heading, no_miss, open_topic, statements,
+  heading, no_miss, notes, open_topic, remarks, statements,
 }
 
 with test_tabs
@@ -16,10 +16,6 @@ const missed = "Some practice questions were missed."
 
 // The request, in a tab of its own.
 fn request() -> BrowserTab { open_tab("/?screen=request") }
-
-fn remarks(tab: BrowserTab) -> List<Text> { tab.texts(css(".remarks")) }
-
-fn notes(tab: BrowserTab) -> List<Text> { tab.texts(css(".notes li")) }
 
 fn note(day: Int, yes_or_no: Int, pictures: Int) -> Text {
   "Practice on Mar {day}, 2027: yes or no {yes_or_no} of 2, pictures {pictures} of 2."

@@ -1,7 +1,7 @@
 import test_tabs { css, open_tab }
 import ../testing/pages {
-  answer, be_helper, choices, drawn_choices, footings, hand_over, heading, open_filled_form,
-  open_topic, while_frozen,
+  answer, be_helper, choices, copy_short, drawn_choices, footings, go_to, hand_over, heading,
+  open_filled_form, open_topic, status, while_frozen,
 }
 
 with test_tabs
@@ -51,6 +51,27 @@ test "skipped statements are counted, and a review carries on in the next sittin
   tab.reload()
   answer(tab, ["I had the stroke"])
   expect heading(tab) == "Help with shopping: once a week."
+}
+
+test "a request is a draft until its one statement is kept, even though that isn't settled" {
+  tab = open_topic("Outings")
+  answer(tab, ["Yes"])
+  go_to(tab, "See my request")
+  expect status(tab) == "Draft. I have checked 0 of 1 statement."
+  tab.click("Check my request")
+  answer(tab, ["Skip"])
+  expect heading(tab) == "1 left to check."
+  expect tab.texts(css(".onward > *"))
+    == ["More questions: Outings", "Check the rest", "See my request"]
+  tab.click("Check the rest")
+  answer(tab, ["Keep it"])
+  expect copy_short(tab) == [
+    "My support request",
+    "Shopping: not answered yet.",
+    "Calls: not answered yet.",
+    "Outings: not settled yet.",
+    "Ask me for my full request.",
+  ]
 }
 
 test "a helper has to hand over before the review" {

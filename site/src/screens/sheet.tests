@@ -1,5 +1,8 @@
 import test_tabs { BrowserTab, css, open_tab }
-import ../testing/pages { answer, be_helper, heading, open_filled_form }
+import ../testing/pages {
+  answer, be_helper, footings, go_to, heading, notes, open_filled_form, open_topic, remarks,
+  statements,
+}
 
 with test_tabs
 
@@ -110,4 +113,40 @@ test "a printout has every word of the request, and every picture" {
   tab.set_printing(true)
   expect tab.texts(words) == on_screen
   expect tab.bounding_boxes(pictures).size == 10
+}
+
+test "the note about one position comes with the fourth tap, after the note about yes and no" {
+  one_position =
+    "Every tap was in the same position, which confirms nothing. Please try another way of asking."
+  left = css(".choice:first-child")
+  tab = open_topic("Calls")
+  sheet = open_tab("/?screen=request")
+  answer(tab, [left, left, left])
+  expect notes(sheet).size == 2 and not notes(sheet).has(one_position)
+  for count in ["1 need", "2 needs"] {
+    answer(tab, [left])
+    expect notes(sheet)[1..3] == [
+      "A yes or a no did not match the picture chosen next, for {count}. Please check a yes or a no in a second way.",
+      one_position,
+    ]
+  }
+}
+
+test "help that's withdrawn and given again has no remark about differing, and shows every reply" {
+  tab = open_topic("Shopping")
+  answer(tab, ["Yes", "Skip", "Skip", "With a helper", "Every day"])
+  tab.click("Ask again about buying food")
+  answer(tab, ["Answer again", "Not sure", "Me and a helper", "With a helper", "Skip"])
+  go_to(tab, "See my request")
+  expect statements(tab) == ["I want help buying food."]
+  expect footings(tab) == ["Firm. I said this twice, in two ways."]
+  expect remarks(tab) == ["I have not checked this yet."]
+  tab.click("Show each reply")
+  expect tab.texts(css(".replies b")) == [
+    "Yes (left)",
+    "With a helper (right)",
+    "Not sure",
+    "Me and a helper (top)",
+    "With a helper (bottom)",
+  ]
 }

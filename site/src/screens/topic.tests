@@ -1,6 +1,6 @@
 import test_tabs { css, open_tab }
 import ../testing/pages {
-  answer, choices, drawing, drawn_choices, footings, heading, open_topic, statements,
+  answer, choices, cue_line, drawing, drawn_choices, footings, heading, open_topic, statements,
 }
 
 with test_tabs
@@ -52,6 +52,21 @@ test "a skipped question comes back at the next visit" {
   tab.click("Home")
   tab.click("Outings")
   expect heading(tab) == "Do you want help taking the bus?"
+}
+
+test "skipping every question, even after Ask again, leaves nothing to check" {
+  tab = open_topic("Outings")
+  answer(tab, ["Skip", "Skip", "Skip"])
+  expect footings(tab) == List.filled(3, Text("Not answered yet."))
+  tab.click("Ask again about visiting friends")
+  expect (cue_line(tab), heading(tab)) == ("Take your time.", "Do you want help visiting friends?")
+  answer(tab, ["Skip"])
+  tab.click("Go on")
+  expect tab.count(css(".mark")) == 0 and not tab.is_visible("See my request")
+  tab.visit("/?screen=request")
+  expect heading(tab) == "Nothing to check yet."
+  tab.click("Pick a picture")
+  expect heading(tab) == "What help do you want?"
 }
 
 test "a pick doesn't carry over when another tab answers the same question" {

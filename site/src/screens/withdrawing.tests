@@ -1,8 +1,8 @@
 // Help that took two answers doesn't go on one.
 import test_tabs { BrowserTab, css, wait }
 import ../testing/pages {
-  answer, copy_short, cue_line, drawn_choices, go_to, heading, open_topic, press_again, stored_form,
-  want, while_frozen,
+  answer, copy_short, cue_line, drawn_choices, go_to, heading, open_topic, press_again, status,
+  stored_form, want, while_frozen,
 }
 import ../needs { Topic }
 
@@ -16,8 +16,6 @@ fn review_three_wishes() -> BrowserTab {
   go_to(tab, "Check my request")
   tab
 }
-
-fn status(tab: BrowserTab) -> Text { tab.texts(css(".checked p")).join("|") }
 
 // Taps one choice and Next until the review ends, and returns what was tapped.
 fn tap_throughout(tab: BrowserTab, position: Str) -> List<Text> {
@@ -216,6 +214,15 @@ test "the second question goes when another tab withdraws the help, and doesn't 
   expect heading(tab) == "I want to carry bags …"
   answer(other, ["with help", "Help, please", "Every day"])
   expect heading(tab) == "Shopping. Thank you."
+}
+
+test "the second question stays when another tab makes some other question due" {
+  tab = checked_summary()
+  tab.click("Ask again about carrying bags")
+  open_topic("Shopping", practice: []).click("Ask again about paying")
+  expect heading(tab) == "Help carrying bags. What now?"
+  answer(tab, ["Keep the help"])
+  expect heading(tab) == "I want to pay …"
 }
 
 test "one tap beside an old answer doesn't withdraw help that another tab has since made firm" {

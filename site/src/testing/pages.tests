@@ -33,6 +33,13 @@ pub fn statements(tab: BrowserTab) -> List<Text> { tab.texts(css(".says")) }
 
 pub fn footings(tab: BrowserTab) -> List<Text> { tab.texts(css(".footing")) }
 
+pub fn remarks(tab: BrowserTab) -> List<Text> { tab.texts(css(".remarks")) }
+
+pub fn notes(tab: BrowserTab) -> List<Text> { tab.texts(css(".notes li")) }
+
+// Whether the request is a draft, in its own words.
+pub fn status(tab: BrowserTab) -> Text { tab.texts(css(".checked p")).join("|") }
+
 // Answers one question with each label in turn.
 pub fn answer(tab: BrowserTab, labels: [Str]) {
   for label in labels {
