@@ -49,11 +49,9 @@ test "how often is asked only where help is firmly wanted, and lapses if that ch
   expect form.own.prompts(:shopping).is_empty()
   expect form.own.pace(:shopping) == :daily
 
-  for need in Topic.shopping.needs() { reopen(edit form, need) }
+  for need in Topic.shopping.needs() { form.apply(:me, form.reopening(need)) }
   expect form.own.pace(:shopping) is none
 }
-
-fn reopen(edit form: Form, need: Need) { form.apply(:me, :reopen(need, form.own.standing(need))) }
 
 type Tap = first | second | not_sure
 
@@ -62,7 +60,7 @@ fn answered_elsewhere(topic: Topic, taps: [(Need, Tap)]) -> Form {
   var form = practiced_form()
   for (need, tapped) in taps {
     if need.topic == topic { continue }
-    if form.own.next_question(need) is none { reopen(edit form, need) }
+    if form.own.next_question(need) is none { form.apply(:me, form.reopening(need)) }
     tap(edit form, need, Side.from_name(tapped.name))
   }
 
@@ -103,7 +101,7 @@ test "two needs that are asked again take turns too, whatever the third one hold
   third = topic.needs()[each(0..3)]
   var form = practiced_form()
   _ = answer_topic(edit form, topic, (_, question) => side_for(question, :help))
-  for need in topic.needs() { reopen(edit form, need) }
+  for need in topic.needs() { form.apply(:me, form.reopening(need)) }
   for tapped in taps + [Tap.not_sure, :not_sure] {
     if form.own.next_question(third) is none { break }
     tap(edit form, third, Side.from_name(tapped.name))

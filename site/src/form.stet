@@ -2,7 +2,6 @@
 // that someone may do.
 import json { Json }
 import ./answers { Answers }
-import ./inquiry { Standing }
 import ./needs { Need, Pace, Topic }
 import ./practice { Drill }
 import ./questions { Reply, Side, Wish }
@@ -12,10 +11,11 @@ pub type Answerer = me | helper(name: Text)
 
 pub type Verdict is Json = keep | change
 
+// `was_firm_help` is about what the person was shown, which another tab may since have changed.
 pub type Step =
   | practice(Drill, tapped: Side?, at: Moment)
   | reply(Need, Reply)
-  | reopen(Need, shown: Standing)
+  | reopen(Need, was_firm_help: Bool)
   | set_pace(Topic, Pace?)
   | review(Statement, Verdict)
   | advise(Need, Wish?)
@@ -76,6 +76,11 @@ pub fn Form.unreviewed(self) -> List<Statement> {
   @statements().filter(statement => @verdict(statement) is none)
 }
 
+// The step that Ask again stands for, beside a need as this form has it.
+pub fn Form.reopening(self, need: Need) -> Step {
+  :reopen(need, @own.standing(need) == :firm(:help))
+}
+
 // Whether a step answers this need, or asks to answer it again.
 pub spec fn could_change(step: Step, need: Need) -> Bool {
   match step {
@@ -86,7 +91,7 @@ pub spec fn could_change(step: Step, need: Need) -> Bool {
 
 // Whether a step could take firm help with this need out of the request.
 pub spec fn could_withdraw(step: Step, need: Need) -> Bool {
-  step == :reopen(need, :firm(:help)) or step == :review(:own(need, :firm(:help)), :change)
+  step == :reopen(need, true) or step == :review(:own(need, :firm(:help)), :change)
 }
 
 spec fn could_change_pace(step: Step, topic: Topic) -> Bool {
@@ -183,8 +188,8 @@ pub fn Form.apply(edit self, by: Answerer, step: Step) {
   }
 
   // Asking to answer again is a fresh start, except for firm help that the person wasn't shown.
-  claim if by == :me and step is :reopen(need, shown) {
-    if shown == :firm(:help) or (old @own).standing(need) != :firm(:help) {
+  claim if by == :me and step is :reopen(need, was_firm_help) {
+    if was_firm_help or (old @own).standing(need) != :firm(:help) {
       @own.inquiry(need).current_round() is none
     }
   }
@@ -266,7 +271,7 @@ pub fn Form.apply(edit self, by: Answerer, step: Step) {
   match (by, step) {
     (:me, :practice(drill, tapped, at)) => @own.add_practice_reply(drill, tapped, at)
     (:me, :reply(need, reply)) => _ = @own.add_reply(need, reply)
-    (:me, :reopen(need, shown)) => @reopen(need, shown)
+    (:me, :reopen(need, was_firm_help)) => @reopen(need, was_firm_help)
     (:me, :set_pace(topic, pace)) => @own.set_pace(topic, pace)
     (:me, :review(statement, verdict)) => @review(statement, verdict)
     (:helper(name), :advise(need, wish)) => @advise(name, need, wish)
@@ -283,9 +288,9 @@ fn still_standing(reviews: [Review], current: [Statement]) -> List<Review> {
   })
 }
 
-// Another tab may have made help firm since `shown` was drawn, and then one tap isn't enough.
-fn Form.reopen(edit self, need: Need, shown: Standing) {
-  if shown == :firm(:help) or @own.standing(need) != :firm(:help) { @own.reopen(need) }
+// Another tab may have made help firm since the screen was drawn, and then one tap isn't enough.
+fn Form.reopen(edit self, need: Need, was_firm_help: Bool) {
+  if was_firm_help or @own.standing(need) != :firm(:help) { @own.reopen(need) }
 }
 
 // The statement may have been reviewed already, and then the later verdict stands.

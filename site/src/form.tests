@@ -58,7 +58,7 @@ test "a statement has to be reviewed again after it's been reopened, even if it 
   var form = practiced_form()
   say(edit form, :bags, [:help, :help])
   form.apply(:me, :review(:own(:bags, :firm(:help)), :keep))
-  form.apply(:me, :reopen(:bags, :firm(:help)))
+  form.apply(:me, form.reopening(:bags))
   say(edit form, :bags, [:help, :help])
   expect form.unreviewed() == [:own(:bags, :firm(:help))]
 }
@@ -103,7 +103,7 @@ test "of two verdicts on one statement, the later stands" {
 test "how often isn't kept for later, if another tab has just withdrawn the wish" {
   var form = practiced_form()
   say(edit form, :bags, [:help, :help])
-  form.apply(:me, :reopen(:bags, :firm(:help)))
+  form.apply(:me, form.reopening(:bags))
   form.apply(:me, :set_pace(:shopping, :daily))
   say(edit form, :bags, [:help, :help])
   expect form.statements() == [:own(:bags, :firm(:help))]

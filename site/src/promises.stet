@@ -125,7 +125,7 @@ pub fn answer_twice(
       :firm(first)
     }
 
-  form.apply(:me, :reopen(need, form.own.standing(need)))
+  form.apply(:me, form.reopening(need))
   is_first_shaky = say(edit form, need, first, occasions[0])
   spec after_one = form.own.inquiry(need)
   for (by, step) in between {
@@ -146,7 +146,7 @@ pub fn decline_four_times(edit form: Form, need: Need, occasions: [Occasion; 4])
   // That's always enough, however the practices go.
   claim form.own.standing(need) == :firm(:alone)
 
-  form.apply(:me, :reopen(need, form.own.standing(need)))
+  form.apply(:me, form.reopening(need))
   first = say(edit form, need, :alone, occasions[0])
   second = say(edit form, need, :alone, occasions[1])
   spec after_two = form.own.inquiry(need)

@@ -40,7 +40,7 @@ test "a need that was skipped or reopened isn't a no" {
   settle(edit form, [:ringing], :alone)
   expect calls_line(form) == "Calls: no help wanted."
   for need in Topic.calls.needs() {
-    form.apply(:me, :reopen(need, :firm(:alone)))
+    form.apply(:me, form.reopening(need))
     expect calls_line(form) == "Calls: not settled yet."
   }
 }
@@ -64,6 +64,6 @@ test "only firm help is asked for, and How often goes with the last of it" {
   form.apply(:me, :set_pace(:calls, :daily))
   expect calls_line(form)
     == "Calls: help calling family (every day). Not settled: calling the doctor and answering the phone."
-  form.apply(:me, :reopen(:family, :firm(:help)))
+  form.apply(:me, form.reopening(:family))
   expect calls_line(form) == "Calls: not settled yet."
 }

@@ -3,6 +3,7 @@ import unicode
 import ./form { Answerer, Step, could_withdraw }
 import ./needs { Need }
 import ./saved
+import ./withdrawal { Withdrawal }
 
 // After this long with no answer, someone else may have picked up the device.
 const longest_pause = 30m
@@ -60,11 +61,11 @@ pub fn take_step(step: Step) {
   take_step_at(step, WallClock.now())
 }
 
-// Takes a step that the person has asked for twice. package.stet says who may call this.
-pub fn withdraw_help(step: Step) {
-  claim take_step_at(step: step) called
+// The person has to have asked for this twice. package.stet says who may call it.
+pub fn withdraw_help(withdrawal: Withdrawal) {
+  claim take_step_at(step: withdrawal.step) called
 
-  take_step_at(step, WallClock.now())
+  take_step_at(withdrawal.step, WallClock.now())
 }
 
 fn take_step_at(step: Step, now: Moment) {

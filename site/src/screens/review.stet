@@ -2,16 +2,17 @@
 import icons { Icon }
 import ../form { Verdict }
 import ../lines { StatementSymbols, tone }
-import ../needs { Need, Topic }
+import ../needs { Topic }
 import ../questions { Side }
 import ../saved
 import ../sitting
 import ../stage { Choice, Choices, Heading, Moves, SayAgain, Skip, Words }
 import ../statements { Statement }
 import ../symbols/choices { Cross, Letter, Portrait, Tick, TurnBack }
+import ../withdrawal { Withdrawal }
 import ../wording { Phrase, footing, stating }
 import ./who { AskWho }
-import ./withdrawing { AskToWithdraw }
+import ./withdrawing { AskToWithdraw, take_or_hold }
 
 pub view ReviewScreen() {
   <title>"Check my request"</title>
@@ -87,22 +88,17 @@ view ReviewOne(
   on.skip,
 ) {
   var pick: Verdict? = none
-  var withdrawing: Need? = none
+  var withdrawal: Withdrawal? = none
 
   fn give(verdict: Verdict) {
-    if verdict == :change and statement is :own(need, :firm(:help)) {
-      @withdrawing = need
-    } else {
-      sitting.take_step(:review(statement, verdict))
-      on.reviewed()
-    }
+    @withdrawal = take_or_hold(:review(statement, verdict))
+    if @withdrawal is none { on.reviewed() }
   }
 
   // Keep the help goes where Change it was, so that tapping one position never withdraws help.
-  if @withdrawing is some(need) {
+  if @withdrawal is some(withdrawal) {
     <AskToWithdraw
-      need={need}
-      step={:review(statement, :change)}
+      withdrawal={withdrawal}
       keep_side={change_side}
       on.keep={on.skip()}
       on.withdraw={on.reviewed()}

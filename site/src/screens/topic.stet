@@ -9,11 +9,12 @@ import ../sitting { WallClock }
 import ../stage { Heading }
 import ../statements { Statement }
 import ../symbols/subjects { TopicSymbol }
+import ../withdrawal { Withdrawal }
 import ../wording { Phrase, cue }
 import ./advising { Advising }
 import ./asking { AskAboutNeed, AskDrill, AskHowOften }
 import ./who { AskWho }
-import ./withdrawing { AskToWithdraw }
+import ./withdrawing { AskToWithdraw, take_or_hold }
 
 pub view TopicScreen(topic: Topic) {
   <title>{topic.label}</title>
@@ -47,12 +48,12 @@ view Questions(topic: Topic) {
   }
 
   // The firm help that Ask again was tapped beside. Another tab may withdraw it first.
-  var withdrawing: Need? = none
+  var withdrawal: Withdrawal? = none
 
   task forget_withdrawn_help {
-    run while @withdrawing is some(need) and saved.form.own.standing(need) != :firm(:help)
+    run while @withdrawal is some(held) and saved.form.own.standing(held.need) != :firm(:help)
 
-    @withdrawing = none
+    @withdrawal = none
   }
 
   // A question that's still due only has to be shown again. One that's over has to be reopened.
@@ -60,21 +61,15 @@ view Questions(topic: Topic) {
     @skipped.retain(other => other != need)
     if saved.form.own.prompts(topic).any(prompt => prompt.need() == need) { return }
     asked = need else return sitting.take_step(:set_pace(topic, none))
-    shown = saved.form.own.standing(asked)
-    if shown == :firm(:help) {
-      @withdrawing = asked
-    } else {
-      sitting.take_step(:reopen(asked, shown))
-    }
+    @withdrawal = take_or_hold(saved.form.reopening(asked))
   }
 
-  if @withdrawing is some(need) {
+  if @withdrawal is some(withdrawal) {
     <AskToWithdraw
-      need={need}
-      step={:reopen(need, :firm(:help))}
+      withdrawal={withdrawal}
       keep_side={:second}
-      on.keep={@withdrawing = none}
-      on.withdraw={@withdrawing = none}
+      on.keep={@withdrawal = none}
+      on.withdraw={@withdrawal = none}
     />
   } else if @next is some(:about(_, _)) and saved.form.own.practices.due(@now) is some(drill) {
     <Progress topic={topic}>"Practice. {Int(drill) + 1} of {Drill.all.size}."</Progress>
