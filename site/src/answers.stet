@@ -11,8 +11,14 @@ const slips_allowed = 2
 
 pub type Prompt = about(Need, Question) | how_often(Topic)
 
-pub fn Prompt.need(self) -> Need? {
-  if self is :about(need, _) { need } else { none }
+// What a prompt asks about, whichever question it uses.
+pub type Subject = need(Need) | how_often
+
+pub fn Prompt.subject(self) -> Subject {
+  match self {
+    :about(need, _) => :need(need)
+    :how_often(_) => :how_often
+  }
 }
 
 pub type Answers {
