@@ -1,7 +1,7 @@
 // The three kinds of question: for practice, about one need, and about how often.
 import ../needs { Need, Pace, Topic }
 import ../practice { Drill }
-import ../questions { Question, Side }
+import ../questions { Layout, Question, Side }
 import ../stage { Choice, Choices, Heading, Moves, NotSure, Skip }
 import ../symbols/choices { ChoiceSymbol, DrillChoiceSymbol, DrillSymbol, PaceSymbol }
 import ../symbols/subjects { NeedSymbol, TopicSymbol }
@@ -9,47 +9,25 @@ import ../wording { asking, asking_drill, asking_how_often, choice_label, drill_
 
 type Pick = nothing | side(Side) | not_sure
 
-// `on.answer` sends the side that was picked, or none for "Not sure" or Skip.
-pub view AskDrill(drill: Drill, on.answer: Side?) {
+// A question with two choices and "Not sure". `heading` is told which side is picked, and `symbol`
+// whether its own is. `on.answer` sends that side, or none for "Not sure".
+view PickASide(
+  layout: Layout,
+  label: fn(Side) -> Str,
+  heading: view(Side?),
+  symbol: view(Side, Bool),
+  on.answer: Side?,
+  on.skip,
+) {
   var pick = Pick.nothing
   live tapped = if @pick is :side(side) { some(side) } else { none }
 
-  <Heading phrase={asking_drill(drill)}><DrillSymbol drill={drill}/></Heading>
-  <Choices layout={drill.layout}>
+  heading(@tapped)
+  <Choices layout={layout}>
     for side in Side.all {
-      <Choice
-        label={drill_label(drill, side)}
-        is_chosen={@tapped == side}
-        on.choose={@pick = :side(side)}
-      >
-        <DrillChoiceSymbol drill={drill} side={side}/>
-      </Choice>
-    }
-  </Choices>
-  <Moves is_ready={@pick != :nothing} on.next={on.answer(@tapped)}>
-    <NotSure is_chosen={@pick == :not_sure} on.choose={@pick = :not_sure}/>
-    <Skip on.skip={on.answer(none)}/>
-  </Moves>
-}
-
-// `on.answer` sends the side that was picked, or none for "Not sure".
-pub view AskAboutNeed(need: Need, question: Question, on.answer: Side?, on.skip) {
-  var pick = Pick.nothing
-  live tapped = if @pick is :side(side) { some(side) } else { none }
-
-  <Heading phrase={asking(need, question.way, chosen: @tapped.map(side => question.wish_at(side)))}>
-    <NeedSymbol need={need}/>
-  </Heading>
-  <Choices layout={question.layout}>
-    for side in Side.all {
-      wish = question.wish_at(side)
       is_chosen = @tapped == side
-      <Choice
-        label={choice_label(question.way, wish)}
-        is_chosen={is_chosen}
-        on.choose={@pick = :side(side)}
-      >
-        <ChoiceSymbol need={need} way={question.way} wish={wish} is_chosen={is_chosen}/>
+      <Choice label={label(side)} is_chosen={is_chosen} on.choose={@pick = :side(side)}>
+        symbol(side, is_chosen)
       </Choice>
     }
   </Choices>
@@ -57,6 +35,42 @@ pub view AskAboutNeed(need: Need, question: Question, on.answer: Side?, on.skip)
     <NotSure is_chosen={@pick == :not_sure} on.choose={@pick = :not_sure}/>
     <Skip on.skip={on.skip()}/>
   </Moves>
+}
+
+// `on.answer` sends the side that was picked, or none for "Not sure" or Skip.
+pub view AskDrill(drill: Drill, on.answer: Side?) {
+  <PickASide
+    layout={drill.layout}
+    label={side => drill_label(drill, side)}
+    on.answer={on.answer(value)}
+    on.skip={on.answer(none)}
+  >
+    view heading(_) {
+      <Heading phrase={asking_drill(drill)}><DrillSymbol drill={drill}/></Heading>
+    }
+    view symbol(side, _) { <DrillChoiceSymbol drill={drill} side={side}/> }
+  </PickASide>
+}
+
+// `on.answer` sends the side that was picked, or none for "Not sure".
+pub view AskAboutNeed(need: Need, question: Question, on.answer: Side?, on.skip) {
+  <PickASide
+    layout={question.layout}
+    label={side => choice_label(question.way, question.wish_at(side))}
+    on.answer={on.answer(value)}
+    on.skip={on.skip()}
+  >
+    view heading(tapped) {
+      chosen = tapped.map(side => question.wish_at(side))
+      <Heading phrase={asking(need, question.way, chosen: chosen)}>
+        <NeedSymbol need={need}/>
+      </Heading>
+    }
+    view symbol(side, is_chosen) {
+      wish = question.wish_at(side)
+      <ChoiceSymbol need={need} way={question.way} wish={wish} is_chosen={is_chosen}/>
+    }
+  </PickASide>
 }
 
 pub view AskHowOften(topic: Topic, on.answer: Pace, on.skip) {
