@@ -76,6 +76,13 @@ pub fn Form.unreviewed(self) -> List<Statement> {
   @statements().filter(statement => @verdict(statement) is none)
 }
 
+// The request is a draft until each of its statements has been reviewed.
+pub fn Form.is_draft(self) -> Bool {
+  claim result == not @unreviewed().is_empty()
+
+  @statements().any(statement => @verdict(statement) is none)
+}
+
 // The step that Ask again stands for, beside a need as this form has it.
 pub fn Form.reopening(self, need: Need) -> Step {
   :reopen(need, @own.standing(need) == :firm(:help))

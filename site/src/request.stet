@@ -114,8 +114,8 @@ pub fn review_status(form: Form) -> Text {
     result.starts_with("Draft.")
   }
 
+  if not form.is_draft() { return "I have checked each statement." }
   (total, left) = (form.statements().size, form.unreviewed().size)
-  if left == 0 { return "I have checked each statement." }
   "Draft. I have checked {total - left} of {total.with_noun("statement", "statements")}."
 }
 

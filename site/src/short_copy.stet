@@ -13,7 +13,7 @@ pub fn as_text(form: Form, name: Str) -> Text uses nothing {
       + "Outings: {summary(form, :outings)}.\n"
       + "Ask me for my full request."
 
-  draft = if form.unreviewed().is_empty() { "" } else { " (draft)" }
+  draft = if form.is_draft() { " (draft)" } else { "" }
   topics = Topic.all.map(topic => "{topic.label}: {summary(form, topic)}.\n")
   prove draft == mark
   prove topics[0] == "Shopping: {summary(form, :shopping)}.\n"

@@ -23,11 +23,11 @@ pub view Home() {
 }
 
 view Onward() {
-  live left = saved.form.unreviewed().size
+  live is_draft = saved.form.is_draft()
 
   <div class="onward">
-    <a class="button" class.go={@left > 0} href="?screen=review"><Tick/>"Check my request"</a>
-    <a class="button" class.go={@left == 0} href="?screen=request"><Letter/>"See my request"</a>
+    <a class="button" class.go={@is_draft} href="?screen=review"><Tick/>"Check my request"</a>
+    <a class="button" class.go={not @is_draft} href="?screen=request"><Letter/>"See my request"</a>
   </div>
 }
 

@@ -71,7 +71,7 @@ view Tools(edit shows_replies: Bool) {
 }
 
 view Sheet(shows_replies: Bool) {
-  live is_draft = not saved.form.unreviewed().is_empty()
+  live is_draft = saved.form.is_draft()
   live notes = request.notes(saved.form)
 
   <article>
