@@ -16,6 +16,8 @@
   --helper-tint: #efe7fb;
   --open: #80510a;
   --open-tint: #fff0cc;
+  --warning-red: #a32a18;
+  --warning-red-tint: #fde8e4;
   --edge: 3px solid var(--ink);
   --lift: 0 5px 0 rgb(34 48 58 / 0.16);
   --tint: #efe9dc;

@@ -9,9 +9,9 @@
 .tool[aria-pressed="true"] { border-color: var(--me); background: var(--me); color: white; }
 
 /* This sits in the bar's padding, so it's in sight, covers nothing and moves nothing. */
-.no-voice { position: absolute; inset: auto 0 0; color: #a32a18; font-size: min(1rem, 4.6vw); font-weight: 700; line-height: 1.2rem; text-align: end; white-space: nowrap; }
+.no-voice { position: absolute; inset: auto 0 0; color: var(--warning-red); font-size: min(1rem, 4.6vw); font-weight: 700; line-height: 1.2rem; text-align: end; white-space: nowrap; }
 
-.trouble { position: sticky; bottom: 0.5rem; margin-top: 1rem; padding: 0.6rem 1rem; border: 2px solid #a32a18; border-radius: 0.9rem; background: #fde8e4; font-size: 1.05rem; }
+.trouble { position: sticky; bottom: 0.5rem; margin-top: 1rem; padding: 0.6rem 1rem; border: 2px solid var(--warning-red); border-radius: 0.9rem; background: var(--warning-red-tint); font-size: 1.05rem; }
 
 /* A question fills the window, so there the warning would lie over Next. */
 main:has(:global(.moves)) ~ .trouble { position: static; }

@@ -1,5 +1,19 @@
 /* Heights follow the window, and never the words. If the choices moved or scrolled between a
-   question and its recheck, one spot on the screen could fall on both sides. */
+   question and its recheck, one spot on the screen could fall on both sides.
+
+   The choices get what's left of the window after the heading and --other-rows, which adds up the
+   rest of a question's screen, in rems. When one of these rows changes, so must its sum.
+
+                                              Usual   Upright phone   Phone on its side
+   .bar, with its padding (frame.css)          4.9         5.1               4.6
+   .progress, with its margin (progress.css)   2.1         2.1               2.1
+   The margins of .choices                     2.25        2.25              1.2
+   .moves                                      4           7.75              3
+   The bottom padding of .frame (style.css)    1.5         1.5               0.35
+   To spare                                    0           0.05              0
+   --other-rows                               14.75       18.75             11.25
+
+   Between 36 and 44 rems wide, the bar is 0.2 taller than its sum allows for. */
 .heading, .choices {
   --heading-height: clamp(7.5rem, 23svh, 12rem);
   --other-rows: 14.75rem;
