@@ -7,6 +7,8 @@ import ./practice { Drill }
 import ./questions { Reply, Side, Wish }
 import ./statements { Advice, Statement, own_statements }
 
+part step_rules
+
 pub type Answerer = me | helper(name: Text)
 
 pub type Verdict is Json = keep | change
@@ -88,192 +90,55 @@ pub fn Form.reopening(self, need: Need) -> Step {
   :reopen(need, @own.standing(need) == :firm(:help))
 }
 
-// Whether a step answers this need, or asks to answer it again.
-pub spec fn could_change(step: Step, need: Need) -> Bool {
-  match step {
-    :reply(about, _) | :reopen(about, _) | :review(:own(about, _), :change) => about == need
-    else => false
-  }
-}
-
-// Whether a step could take firm help with this need out of the request.
-pub spec fn could_withdraw(step: Step, need: Need) -> Bool {
-  step == :reopen(need, true) or step == :review(:own(need, :firm(:help)), :change)
-}
-
-spec fn could_change_pace(step: Step, topic: Topic) -> Bool {
-  match step {
-    :set_pace(about, _) | :review(:pace(about, _), :change) => about == topic
-    else => false
-  }
-}
-
 // A step that isn't this answerer's to take does nothing.
 pub fn Form.apply(edit self, by: Answerer, step: Step) {
-  // A helper can't touch the person's answers, and all that they add is under their own name.
-  claim if by is :helper(name) {
-    identical(@own, old @own)
-      and every advice in @advice { advice.helper == name or (old @advice).has(advice) }
-  }
+  // The headings are README.md's rules, and step_rules.stet spells out each claim.
 
-  claim every advice in old @advice { by == :helper(advice.helper) or @advice.has(advice) }
-  claim if by == :me { @advice == old @advice }
-
-  // What a helper says is recorded as they said it, and leaves what they said of other needs.
-  claim if by is :helper(name) and step is :advise(need, wish) {
-    @advice_from(name, need) == wish
-      and every advice in old @advice { advice.need == need or @advice.has(advice) }
-  }
-
-  // The only reply that's ever recorded is the one that the person has just given.
+  // Two agreeing answers, asked in different ways.
+  claim no_reply_is_made_up(old self, by, step, self)
+  claim other_needs_stay(old self, by, step, self)
+  claim asking_again_starts_afresh(old self, by, step, self)
   claim every need: Need {
-    every reply: Reply {
-      is_given = by == :me and step == :reply(need, reply)
-      if @own.inquiry(need).holds(reply) { is_given or (old @own).inquiry(need).holds(reply) }
-    }
+    // This one is written out, since inside a spec function `replies` isn't known to return.
+    given = (old @own).inquiry(need).replies()
+    @own.inquiry(need).replies() == given + reply_to_record(old self, by, step, need)
   }
 
-  // Their reply to a question that's due is always recorded, and no reply is ever lost.
-  claim every need: Need {
-    earlier = (old @own).inquiry(need).replies()
-    if by == :me
-        and step is :reply(about, reply)
-        and about == need
-        and (old @own).awaits(need, reply) {
-      @own.inquiry(need).replies() == earlier + [reply]
-    } else {
-      @own.inquiry(need).replies() == earlier
-    }
-  }
+  // One position confirms nothing.
+  claim review_confirms_nothing(old self, step, self)
 
-  // A reply makes its round shaky just if the latest finished practice has a miss.
-  claim if by == :me and step is :reply(need, reply) and (old @own).awaits(need, reply) {
-    follows_shaky = (old @own).inquiry(need).current_round() is some(earlier)
-      and earlier.is_waiting()
-      and earlier.is_shaky
-    @own.inquiry(need).rounds.last() is some(round)
-      and round.is_shaky == (follows_shaky or (old @own).practices.latest_has_miss())
-  }
+  // Conflicting replies are never a refusal.
+  claim conflict_stays_open(old self, self)
 
-  // A shaky round stays so, and no round that's over ever changes.
-  claim every need: Need {
-    every i, round in (old @own).inquiry(need).rounds {
-      i < @own.inquiry(need).rounds.size
-        and (round.is_waiting() or @own.inquiry(need).rounds[i] == round)
-        and (not round.is_shaky or @own.inquiry(need).rounds[i].is_shaky)
-    }
-  }
+  // A practice comes first, and changes no answer.
+  claim practice_is_taken_only_when_due(old self, by, step, self)
+  claim practice_changes_no_answer(old self, step, self)
 
-  // After a miss, no step turns help down unless it completes four replies that agree.
-  claim every need: Need {
-    if (old @own).practices.latest_has_miss() and @own.standing(need) == :firm(:alone) {
-      (old @own).standing(need) == :firm(:alone) or @own.inquiry(need).has_four_refusals()
-    }
-  }
+  // After a miss, turning help down takes four answers.
+  claim miss_makes_reply_shaky(old self, by, step, self)
+  claim shaky_rounds_stay_so(old self, self)
+  claim refusal_after_miss_takes_four(old self, self)
 
-  // Only the person answers the practice, and they can't retake one that's finished and current.
-  claim identical(@own.practices, (old @own).practices)
-    or (by == :me and step is :practice(drill, _, at) and (old @own).practices.due(at) == drill)
+  // Firm help leaves the request only when the person asks twice.
+  claim firm_help_stays(old self, by, step, self)
 
-  // A practice changes no answer, and no statement of the request.
-  claim if step is :practice(_, _, _) {
-    (every need: Need { @own.inquiry(need) == (old @own).inquiry(need) })
-      and (every topic: Topic { @own.pace(topic) == (old @own).pace(topic) })
-      and @advice == old @advice
-  }
+  // How often lasts just as long as the wish for help.
+  claim pace_is_recorded(by, step, self)
+  claim old_pace_never_returns(old self, by, step, self)
+  claim pace_stays_with_help(old self, by, step, self)
 
-  // A need stays as it is until the person answers it, or asks to change it.
-  claim every need: Need {
-    (by == :me and could_change(step, need)) or @own.inquiry(need) == (old @own).inquiry(need)
-  }
+  // A helper's answers stay the helper's.
+  claim helper_adds_only_own_advice(old self, by, self)
+  claim only_its_helper_removes_advice(old self, by, self)
+  claim person_changes_no_advice(old self, by, self)
+  claim advice_is_recorded(old self, by, step, self)
+  claim disagreement_outlasts_helper(old self, by, self)
 
-  // No other step takes firm help away, whatever has happened since its screen was drawn.
-  claim every need: Need {
-    if (old @own).standing(need) == :firm(:help) {
-      @own.standing(need) == :firm(:help) or (by == :me and could_withdraw(step, need))
-    }
-  }
-
-  // Asking to answer again is a fresh start, except for firm help that the person wasn't shown.
-  claim if by == :me and step is :reopen(need, was_firm_help) {
-    if was_firm_help or (old @own).standing(need) != :firm(:help) {
-      @own.inquiry(need).current_round() is none
-    }
-  }
-
-  // Two out of three aren't enough: after a conflict, no one step makes the need firm.
-  claim every need: Need {
-    if (old @own).inquiry(need).rounds.last() is some(round) and round.has_conflict() {
-      @own.standing(need) is :open(_)
-    }
-  }
-
-  // How often is recorded as it's given, and counts while help is firmly wanted.
-  claim if by == :me and step is :set_pace(topic, pace) and @own.wants_help_with(topic) {
-    @own.pace(topic) == pace
-  }
-
-  // It appears only by the person giving it, so one that has left the request never comes back.
-  claim every topic: Topic {
-    if @own.pace(topic) is some(pace) {
-      (old @own).pace(topic) == pace or (by == :me and step == :set_pace(topic, pace))
-    }
-  }
-
-  // It stays while any firm wish for help does, unless the person asks to change it.
-  claim every topic: Topic {
-    if (old @own).pace(topic) is some(pace) and @own.wants_help_with(topic) {
-      @own.pace(topic) == pace or (by == :me and could_change_pace(step, topic))
-    }
-  }
-
-  // Only the person reviews, and each step of theirs reviews no more than the statement it names.
-  claim every review in @reviews {
-    (old @reviews).has(review)
-      or (by == :me
-        and step is :review(statement, verdict)
-        and review == review_after(statement, verdict))
-  }
-
-  // A review can put an answer in doubt, but can never confirm it or turn it into its opposite.
-  claim if step is :review(_, _) {
-    every need: Need {
-      @own.standing(need) == (old @own).standing(need) or @own.standing(need) == :open(:reopened)
-    }
-  }
-
-  // The person's verdict on a statement in their request is never ignored.
-  claim if by == :me and step is :review(statement, verdict) and old @statements().has(statement) {
-    match (verdict, statement) {
-      (:keep, _) => identical(@own, old @own) and @verdict(statement) == :keep
-      (:change, :own(need, _)) => @own.standing(need) == :open(:reopened)
-      (:change, :pace(topic, _)) => @own.pace(topic) is none
-      (:change, :advice(_)) => @verdict(statement) == :change
-    }
-  }
-
-  // A statement that leaves the request takes its review with it, and is checked again if it
-  // returns. Only "I disagree" waits for it.
-  claim every review in @reviews {
-    @statements().has(review.statement)
-      or review is Review { statement: :advice(_), verdict: :change }
-  }
-
-  // Otherwise a verdict stands until the person gives another on the same statement.
-  claim every review in old @reviews {
-    @reviews.has(review)
-      or not @statements().has(review.statement)
-      or (by == :me
-        and step is :review(statement, verdict)
-        and review_after(statement, verdict).statement == review.statement)
-  }
-
-  // Nothing that a helper does can erase the person's "I disagree".
-  claim every advice: Advice {
-    if by != :me and old @verdict(:advice(advice)) == :change {
-      @verdict(:advice(advice)) == :change
-    }
-  }
+  // The person reviews each statement.
+  claim no_verdict_is_made_up(old self, by, step, self)
+  claim verdict_is_heard(old self, by, step, self)
+  claim verdict_goes_with_statement(self)
+  claim verdict_stands(old self, by, step, self)
 
   match (by, step) {
     (:me, :practice(drill, tapped, at)) => @own.add_practice_reply(drill, tapped, at)
