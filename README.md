@@ -1,31 +1,67 @@
 # Support Request After Stroke
 
-A home support form for someone with aphasia, who may say yes while meaning no. It asks about help
-with shopping, calls and outings, in short phrases and drawings, and makes a request that keeps firm
-answers apart from uncertain ones. It's a page with no server, and the answers stay in the browser.
+This page helps someone with aphasia ask for support at home. Aphasia is a loss of language after a stroke,
+and it can make a person say yes while meaning no. So the page asks twice about each of nine needs, in short
+phrases and drawings, under three topics: shopping, calls and outings. It makes a request that keeps firm
+answers apart from uncertain ones. There is no server, and the answers stay in the browser.
 
-## Using it
+## Start it and make a request
 
-1. Pick any topic, and say who is answering. Four practice questions come first.
-2. Tap a choice, and then Next. Not sure and Skip are always there, and Read aloud speaks the
-   questions. Stop whenever you like, since each answer is saved.
-3. Check my request shows one statement at a time, to keep or to change. Changing firm help takes a
-   second question.
-4. See my request has the sheet to print or copy. It's marked as a draft until it has all been checked.
-   Copy short gives five lines of it, for a text message.
+You need Stet, and Node 22.15 or later. Run this in the project's folder, and open http://127.0.0.1:8080.
 
-To work on it:
+    stet run --watch
 
-    stet run --watch    # serves it at http://127.0.0.1:8080, with Node 22.15 or later
+The example begins with a new form. To answer a question, tap a choice and then Next.
+
+1. Tap Shopping, and answer **I had the stroke**.
+2. Answer the four practice questions **Yes**, **No**, **Food** and **Bus**.
+3. The page asks about buying food, carrying bags and paying. Answer **Yes**, **Yes** and **No**.
+4. It asks about each again, in other words. Answer **With a helper**, **With a helper** and **On my own**.
+5. It asks how often. Answer **Once a week**, and then tap Go on.
+6. Tap Check my request, and answer **Keep it** to each of the four statements.
+7. Tap See my request, type Ann under My name, and tap Copy short.
+
+The clipboard now holds this text.
+
+    Support request from Ann
+    Shopping: help buying food and carrying bags (once a week).
+    Calls: not answered yet.
+    Outings: not answered yet.
+    Ask me for my full request.
+
+Print and Copy give the full request. Topics can be answered in any order, and you can stop whenever you
+like, since each answer is saved. Read aloud speaks the questions.
+
+These are the other commands.
+
     stet test           # runs the tests, some of them in Chromium
     stet test --scripts # also measures each screen's words, with Python 3
     stet prove          # proves the claims
     stet release        # writes site/dist, which any file host can serve
 
-## How it asks
+## What is proved, in brief
 
-Each of the nine needs is an important choice, and is asked about in rounds. A round is a question
-and its recheck, which has other words and swaps the two choices over.
+The proofs cover what the form records, which answers are firm, and which part of the request each goes in.
+A need is firm only after two answers that agree, so tapping one position confirms nothing. A conflict is
+never listed as a refusal, a helper can't change the person's answers, and the short copy asks for the same
+help as the request.
+
+What is drawn, spoken, printed or saved is only tested, and so are most of the request's words. That
+includes wording a firm answer or a helper's as what it means, the request's notes, and that Copy gives the
+whole request. One test compares the whole page, from taps to both copies, with a plain model.
+
+## The rules
+
+A *step* is one change to the form, such as a reply, or a *verdict* of Keep it or Change it. A need gets a
+*fresh start* from Ask again or Change it. A *sitting* is one person's turn at answering.
+
+Each rule says where its claims are. "Step rules" means the claims of `Form.apply`, which are under the same
+heading in [step_rules.stet](site/src/step_rules.stet).
+
+### Two agreeing answers, asked in different ways
+
+A need is asked about in *rounds*. A round is a question and its recheck, which has other words and swaps
+the two choices over. A conflict, a Not sure or a fresh start brings a new round in the next style.
 
 | Style | Question | Recheck | Choices |
 |-|-|-|-|
@@ -33,17 +69,59 @@ and its recheck, which has other words and swaps the two choices over.
 | Guided | Finish a sentence | Pick a box | Stacked |
 | Personal | Who should do it? | Two pictures | Stacked |
 
-A conflict or a Not sure brings a new round in the next style. After two rounds the need is left as
-not settled, until the person asks to answer again. Once a yes or a no has been contradicted for two
-needs, new needs begin in the guided style.
+Proved, in the step rules, `fill_in`, `answer_twice` and `Inquiry.next_question`:
+- A need is firm only if the person gave that answer twice, to two kinds of question. If the first two
+  replies after a fresh start agree, that's enough, unless they say "on my own" after a miss in the
+  practice. Helpers' steps and other needs may come in between.
+- A reply to the question that's due is always recorded, and no later step loses it.
+- A need's questions stop only when it's firm, or after two rounds. Questions are tiring, so there's no
+  third before a fresh start, even if the first conflict comes in the second.
 
-A topic's middle need takes every second turn, and the other two share the rest. So answers that
-agree go A B C B A C, and someone who taps left and right by turns taps the same side for each question
-and its recheck, which is a conflict.
+Only tested:
+- A tap becomes the reply that its label says. Not sure and Skip are always there, and Skip records nothing.
+- The kinds of question have different words, and each choice, topic and need has its own drawing.
+- Once a yes or a no has been contradicted for two needs, new needs begin in the guided style.
 
-### The practice
+### One position confirms nothing
 
-Before any question about a need, the person finishes a current practice. It never shows right or wrong.
+Nor does tapping by turns, straight through a new topic. A topic's middle need takes every second turn, and
+the other two share the rest. So answers that agree go A B C B A C, and someone who taps left and right by
+turns taps the same side for each question and its recheck, which is a conflict.
+
+Proved, in the step rules, `fill_in` and `tap_by_turns`:
+- A need never becomes firm while all of the person's replies about it are in one position, and reviewing a
+  statement never makes a need firm.
+- In a topic with no replies yet, answered straight through with no Skip or Not sure, tapping the first side
+  and the second by turns makes no need firm at any point. That holds from either side, whatever the other
+  topics hold, and however any practice went.
+
+Only tested:
+- Each choice is drawn on the side that's recorded, and in the same place from one question to the next.
+- The page shows the questions in that order. After a practice with no miss, any mix of wishes is still firm
+  after six, with no two in a row about one need.
+
+### Conflicting replies are never a refusal
+
+Proved, in the step rules, `Inquiry.standing`, `Inquiry.next_question`, `statements_in`, `stating` and
+`remarks`:
+- While a need's latest round is in conflict, the need is not settled, isn't listed as something to do
+  alone, and can't be made firm by any one step. A conflict in its first round is followed by a question of
+  another kind.
+- If any two replies since its last fresh start conflict, it stays not settled until one answer has been
+  given three times. So two out of three aren't enough, even with a Not sure between them.
+- Every need that's been answered is in the request, and one that's not settled is worded "Please ask me
+  about…". If replies ever differed, a firm answer has the remark "Some earlier answers were different."
+
+Only tested:
+- Help can still be turned down after a conflict, by two new answers that agree, if the practice had no
+  miss.
+- A need that isn't settled is drawn with a question mark on every screen, and reaches the printout, the
+  copied text and the voice.
+
+### A practice comes first, and after a miss, turning help down takes four answers
+
+The practice never shows right or wrong. Anything but the expected choice is a *miss*. A reply about a need
+is *shaky* if the latest finished practice has a miss when it's given.
 
 | Question | Choices | Expected |
 |-|-|-|
@@ -52,252 +130,177 @@ Before any question about a need, the person finishes a current practice. It nev
 | Which can you eat? | Money, Food, stacked | Food |
 | Which can you ride? | Bus, Phone, stacked | Bus |
 
-Anything else is a miss, including Not sure and Skip. Each reply is saved at once. A practice is current
-for 12 hours from its first reply, in every sitting and tab, and can't be retaken sooner. Helpers can't
-answer it, and summaries, the review and How often don't need one.
+Proved, in the step rules, practice.stet, promises.stet, `Inquiry.standing`, `footing` and `remarks`:
+- A reply about a need is recorded only after a finished practice that's *current*, which it is for 12 hours
+  from its first reply. If the device's date is set back, it stays current unless that reply is then 12
+  hours or more ahead.
+- It can't be retaken while it's current, and a helper can't answer it. It changes no answer and no How
+  often.
+- Only the four expected taps get through without a miss, so one position never does, and nor does tapping
+  the first side and the second by turns.
+- A round is shaky exactly when one of its replies is, and it stays so. That makes no difference to asking
+  for help.
+- A firm "on my own" rests on a round that isn't shaky, or on four replies that agree, in four kinds of
+  question. Four after a fresh start are always enough, and no other answer is worded "four times".
+- If a firm answer's last round is shaky, its first remark is "Some practice questions were missed."
 
-### After a miss
+Only tested:
+- The practice has the words, drawings and sides above, and Not sure and Skip are misses.
+- Each reply is saved at once, for every sitting and tab. An unfinished practice starts again after its 12
+  hours, and then counts for nothing.
+- If the 12 hours end during a question about a need, a practice takes its place, and the question comes
+  back afterward. No other screen needs one.
+- While the latest finished practice has a miss on a yes or a no, new needs begin in the guided style.
+- One shaky "on my own" reads "It needs a second answer.", as any single reply does. If a shaky round says
+  it twice, and is the first since a fresh start, a second follows under "Once more, to be sure." If it
+  isn't the first, only four that agree settle the need.
+- The request's notes end with the last three finished practices. Replies that earlier versions saved aren't
+  shaky.
 
-A reply about a need is *shaky* if the latest finished practice has a miss when it's given, and it stays
-so. Replies that earlier versions saved aren't shaky.
+### Firm help leaves the request only when the person asks twice
 
-- While that practice has a miss on a yes or a no, new needs begin in the guided style.
-- Asking for help takes the same answers, shaky or not.
-- A round that says "on my own" twice isn't enough if either reply is shaky. If it's the first since a
-  fresh start, a second follows, and four replies that agree are firm. Otherwise the need is not settled.
-- A firm answer's first remark says so if either of its last two replies is shaky, and the request's
-  notes end with the last three finished practices.
+For a need in "Help I want", Change it and Ask again bring a second question, such as "Help carrying bags.
+What now?" Its choices are Keep the help and Answer again, side by side.
 
-### Changing firm help
+Proved, in the step rules and sitting.stet:
+- Short of erasing the form, firm help stays firm through every step but the person's Change it or Ask again
+  on that very statement. So one tap in an out-of-date tab does nothing to help that has since become firm.
+- No screen takes either as an ordinary step.
 
-For a need in "Help I want", Change it and Ask again first ask, say, "Help carrying bags. What now?" The
-choices are Keep the help and Answer again, side by side, and it needs no practice. In the review, Keep the
-help is on the side where Change it just was. After Ask again, it's on the right.
+Checked by the compiler, from package.stet:
+- Only the second question's code may take them.
 
-Only Answer again reopens the need. Keep the help, Skip or leaving the screen changes nothing in the form,
-so an unchecked statement stays unchecked. After Keep the help or Skip, the review goes on as after a
-skipped statement, or the topic's summary comes back. Like any Skip, they don't prolong the sitting.
+Only tested:
+- Only Answer again reopens the need. Keep the help, Skip or leaving the screen changes nothing in the form,
+  so an unchecked statement stays unchecked. After Keep the help or Skip, the review goes on as after a
+  skipped statement, or the topic's summary comes back.
+- In the review, Keep the help is on the side where Change it just was, so one position never withdraws
+  help. After Ask again, it's on the right.
+- For every other statement, How often included, Change it and Ask again act at once.
 
-For every other statement, How often included, Change it and Ask again act at once. But if another tab has
-made the need firm help since the screen was drawn, they do nothing.
+### How often lasts just as long as the wish for help
 
-## The short copy
+How often is a detail, so it's asked once and is never called firm.
 
-Copy short works whoever is answering, or if nobody is, and has the same notices as Copy. It copies:
+Proved, in the step rules and `Answers.prompts`:
+- In any form, even one that an earlier version saved, a How often enters the request only by the person
+  giving it, so an old one never comes back.
+- The form keeps it for just as long as the topic has a firm wish for help, unless the person changes it.
+  The question is due just when there's such a wish and no How often.
 
-    Support request from Ann (draft)
-    Shopping: help buying food and carrying bags (once a week). Not settled: paying.
-    Calls: no help wanted.
-    Outings: not answered yet.
-    Ask me for my full request.
+Only tested:
+- A How often that the form has kept is listed in the request and its review.
+- The page asks for a new one with nothing picked, even if it was skipped for an earlier wish.
 
-The title has "(draft)" while the request is a draft. A topic's line is the first of these that fits.
+### A helper's answers stay the helper's
 
-| The topic has | Its line |
-|-|-|
-| Needs in "Help I want" | Lists just those, in that order, with How often unless there's none or it's Not sure. Then "Not settled:" names its needs that aren't firm, answered or not, if it has any |
-| No reply from the person about any need | "not answered yet." |
-| All three needs firmly "on my own" | "no help wanted." |
-| Anything else | "not settled yet." |
+Proved, in the step rules, `saved.apply`, sitting.stet, `statements_in` and `stating`:
+- Every step is applied as whoever the sitting belongs to, and beginning as a helper never begins the
+  person's sitting. A helper's step can't change the person's answers, review a statement or erase an I
+  disagree.
+- What a helper says is recorded under their sitting's name. It's listed only in the helpers' part of the
+  request, and begins "My helper" or "A helper".
 
-Helpers' answers, remarks, notes and how often something was said are left to the full request. Making a
-copy changes nothing in the form, and sends nothing anywhere.
+Checked by the compiler, from package.stet and app.stet:
+- Only `saved.apply` applies a step, and only the sitting may call it. Only the screen that asks who is
+  answering may begin a sitting. Nothing else writes where the form is kept, but for the code that saves the
+  name, sets Read aloud and erases.
 
-## The rules, and what's proved
+Only tested:
+- Nobody is answering while the page asks who is. The sitting goes to whoever was picked, under the name
+  that they typed, and stays theirs. The label is shown and spoken.
+- A helper needn't give a name. Those who give the same name, or none, count as one helper, and see what's
+  recorded under it before they change it.
 
-The proofs cover what's recorded, which answers are firm, and which part of the request each goes in.
-They don't cover what's drawn, printed or saved, or most of the request's words. So it's only tested that
-a firm answer, or what a helper thinks, is worded as what it means, and that Copy gives the whole request.
+### The person reviews each statement
 
-A *step* is one change to the form, such as a reply, or a *verdict* of Keep it or Change it. A need gets a
-*fresh start* from Ask again or Change it, which for firm help are steps only after Answer again. A *sitting*
-is one person's turn at answering.
+Check my request shows one statement at a time, including each of the helpers'.
 
-**Two agreeing answers, asked in different ways.**
-- Proved: a need is firm only if the person gave that answer twice, to two kinds of question. If the
-  first two replies after a fresh start agree, that's enough, unless they're a shaky "on my own". Helpers'
-  steps and other needs may come in between.
-- Proved: a reply to the question that's due is always recorded, and no later step loses it. A need's
-  questions stop only when it's firm, or after two rounds.
-- Only tested: that a tap becomes the reply that its label says, that Skip records nothing, and that
-  the kinds of question have different words and the right drawings.
+Proved, in the step rules, `Form.is_draft` and `review_status`:
+- A verdict on a statement that's in the request is never ignored. Keep it changes no answer. Change it
+  reopens the need or clears How often, and never turns an answer into its opposite.
+- A verdict stands until the person gives another on the same statement, as by Check again or in another
+  tab, or until that statement leaves the request.
+- The request says "Draft" until every statement in it has been reviewed.
 
-**Help is turned down only by two answers that aren't shaky, or by four.**
-- Proved: a firm "on my own" rests on a round that isn't shaky, or on four replies that agree, in four
-  kinds of question. Four after a fresh start are always enough, however the practices go, and no other
-  answer is worded "four times".
-- Proved: a round is shaky exactly when one of its replies was given while the latest finished practice
-  had a miss, and it stays so. If a firm answer's last round is shaky, its first remark is "Some practice
-  questions were missed."
-- Only tested: what a need reads when its second round doesn't settle it, that a miss on a yes or a no
-  brings the guided style, and that replies from an earlier version aren't shaky.
+Only tested:
+- Keep it and Change it swap sides from each statement to the next.
+- A helper's answer that the person disagrees with stays, with that noted beside it, even if the helper
+  takes it back and gives it again.
 
-**A practice comes first, and changes no answer.**
-- Proved: a reply about a need is recorded only after a finished practice that began within 12 hours,
-  by the device's clock. It can't be retaken in that time, and a helper can't answer it.
-- Proved: a practice changes no answer and no How often. The same replies make a wish for help firm
-  whether they're shaky or not, and two straight after a fresh start always do.
-- Proved: only the four expected taps get through a practice without a miss, so one position never
-  does, and nor does tapping the first side and the second by turns.
-- Only tested: the practice's words, drawings and sides, that Skip counts as a miss, when the page shows
-  it, that erasing removes it, and its lines in the request's notes.
+### The short copy asks for the same help as the request, and turns down no more
 
-**One position confirms nothing.**
-- Proved: a need never becomes firm while all of the person's replies about it are in one position,
-  and reviewing a statement never makes a need firm.
-- Only tested: that the page draws each choice on the side that's recorded, at two window sizes, and
-  in the same place from one question to the next, at five. Two of those have to be scrolled.
+It has five lines, for a text message, as in the example above. Helpers' answers, remarks, notes and how
+often something was said are left to the full request.
 
-**Short of erasing the form, firm help leaves the request only when the person asks twice.**
-- Proved: firm help stays firm through every step but the person's Change it or Ask again on that very
-  statement, whatever another tab has done. No screen takes either as an ordinary step.
-- Checked by the compiler: only the code of the second question may take them.
-- Only tested: that it does so just for Answer again, that it's shown just for firm help, and its words,
-  drawings and voice. So are its sides, and hence that one position in the review never withdraws help.
+Proved, in short_copy.stet:
+- The title has "(draft)" exactly when the request says "Draft".
+- A topic with needs in "Help I want" lists just those. Its line ends with "Not settled:" and exactly those
+  of its needs that aren't firm, answered or not, if it has any. So it leaves out only what's firmly "on my
+  own".
+- A topic reads "no help wanted" exactly when all three needs are firmly "on my own", so never during a
+  conflict. It reads "not answered yet" exactly when the person has given no reply about any.
 
-**Tapping by turns confirms nothing in a new topic.**
-- Proved: in a topic with no replies yet, answered straight through with no Skip or Not sure, tapping
-  the first side and the second by turns makes no need firm at any point. That holds from either side,
-  whatever the other topics hold, and however any practice went.
-- Only tested: that the page shows the questions in that order, and that any mix of wishes is still
-  firm after six questions, with no two in a row about one need. A shaky "on my own" takes two more.
+Checked by the compiler:
+- The code that words it reaches nothing outside the page, and the code that copies it can't touch where the
+  form is kept.
 
-**A helper's answers stay the helper's.**
-- Proved: every step is applied as whoever the sitting belongs to, and beginning as a helper never
-  begins the person's sitting. A helper's step can't change the person's answers or review a statement.
-- Proved: what a helper says is recorded under their sitting's name. It's listed only in the helpers'
-  part of the request, and begins "My helper" or "A helper".
-- Checked by the compiler: only `saved.apply` applies a step, and only the sitting may call it. Only
-  the screen that asks who is answering may begin a sitting. Nothing else writes where the form is
-  kept, but for the code that saves the name, sets Read aloud and erases.
-- Only tested: that nobody is answering while the page asks who is, that the sitting goes to whoever was
-  picked, under the name that they typed, and stays theirs, and that the label is shown and spoken.
+Only tested:
+- Any other topic reads "not settled yet".
+- Needs are in the request's order, and the help is followed by How often, unless there's none or it's Not
+  sure.
+- Copy short copies the form as it is then, whoever is answering or if nobody is. It has the same notices as
+  Copy, and its button isn't printed.
 
-**Conflicting replies are never a refusal.**
-- Proved: while a need's latest round is in conflict, the need is not settled, isn't listed as something
-  to do alone, and can't be made firm by any one step. If any two replies since its last fresh start
-  conflict, it stays not settled until one answer has been given three times. A conflict in its first
-  round is followed by a question of another kind.
-- Proved: every need that's been answered is in the request, and one that's not settled is worded "Please
-  ask me about…". If replies ever differed, a firm answer has the remark "Some earlier answers were
-  different."
-- Only tested: that a need which isn't settled is drawn with a question mark, in the summary, the first
-  screen, the review and the request, and that it reaches the printout, the copied text and the voice.
+### A sitting ends after 30 minutes with no answer
 
-**An old How often never comes back.**
-- Proved: in any form, even one that an earlier version saved, a How often enters the request only by
-  the person giving it. The form keeps it for just as long as the topic has a firm wish for help, unless
-  the person changes it. The question is due whenever there's such a wish and no How often.
-- Only tested: that a How often which the form has kept is listed in the request and its review, and that
-  the page asks for a new one with nothing picked, even if it was skipped for an earlier wish.
+Proved, in sitting.stet:
+- A step that's timed 30 minutes or more into a pause ends the sitting, and an earlier one is passed on to
+  the form.
 
-**The person reviews each statement.**
-- Proved: a verdict on a statement that's in the request is never ignored. Keep it changes no answer,
-  and Change it reopens the need or clears How often. For firm help, it's a verdict only after Answer
-  again. The request says "Draft" until every statement in it has been reviewed.
-- Proved: a verdict stands until the person gives another on the same statement, or that statement leaves
-  the request. A helper's answers can't erase the person's I disagree.
-- Only tested: the review's screens, where Keep it and Change it swap sides from each statement to
-  the next.
+Only tested:
+- The pause is timed from the last answer by the device's clock, and includes time that the device spent
+  asleep. A late step isn't saved, and a sitting that's left alone ends too.
+- Keep the help doesn't prolong a sitting, and nor does a Skip outside the practice.
+- A sitting also ends at Rest, at a reload, or at a tap on the badge that says who is answering. The next
+  one begins by asking who is. Each tab has its own.
 
-**The short copy asks for the same help as the request, and turns down no more.**
-- Proved: a topic's line asks for help with exactly those of its needs that are in "Help I want". It reads
-  "no help wanted" exactly when all three are firmly "on my own", so never during a conflict. It reads
-  "not answered yet" exactly when the person has given no reply about any.
-- Proved: a line that lists help leaves out a need of its topic only if it's firmly "on my own". It ends by
-  naming as not settled exactly those that aren't firm.
-- Proved: the title has "(draft)" exactly when the request says "Draft".
-- Checked by the compiler: the code that words it reaches nothing outside the page, and the code that
-  copies it can't touch where the form is kept.
-- Only tested: How often's words, that the order is the request's, and that the button copies this text
-  for the form as it is then, and changes nothing. So are its notices, with a made-up clipboard for the
-  refusal, its place at two window sizes, and that it isn't printed.
+### The answers stay on the device
 
-**A sitting ends after 30 minutes with no answer.**
-- Proved: a step that's timed 30 minutes or more into a pause ends the sitting, and an earlier one is
-  passed on to the form.
-- Only tested: that the pause is timed from the last answer by the device's clock, that the late step
-  isn't saved, and that a sitting which is left alone ends. The tests cover the person, helpers with and
-  without a name, and a clock that jumps as a sleeping device's does. Every page test also checks that
-  the timer is running while anyone is answering.
+Proved, in app.stet:
+- Every screen gives words only to a voice that's listed as on the device, since answers are private matters
+  of health.
 
-**No word goes to a voice that isn't on the device.**
-- Proved: every screen gives words only to a voice that's listed as on the device.
-- Checked by the compiler: only voice.stet reaches the browser's speech.
-- Only tested: that the voice is English, and that one which is listed later is used from then on,
-  beginning with the screen that's showing. With none, "This device has no voice to read with." stays
-  under the top buttons while Read aloud is on, and covers and moves nothing, at four window sizes.
-- The few lines that copy the browser's list and hand it the words were tried by hand, in Chromium with
-  made-up voices and with no speech at all.
-- Also only tested: that Say it again covers no words of a question or of the review, at three window sizes.
+Checked by the compiler, from package.stet:
+- No code makes a web request, or loads a picture or the like by its address. Only voice.stet reaches the
+  browser's speech.
 
-**Every word is whole, and Rest is in sight.**
-- Only tested: that on each kind of screen, no word is broken, cut off or covered, nothing scrolls sideways,
-  and the top buttons are in the window. test/whole_words.py measures that at about 40 sizes of window and
-  type, in whichever font the machine has. In large type on an upright phone, each screen opens at its top.
-
-That answers outlast a killed browser was tried by hand, and a test checks only where they're kept.
-
-The order of the questions in other cases, saving, erasing, and the request's notes are only
-tested. One test compares the whole page, from taps to both copies, with a plain model. The
-compiler refuses code that makes a web request, or loads a picture or the like by its address. The tests
-check what's given to the voice, but nobody has listened to it. They also check that each topic and each
-need has its own drawing on every screen.
-
-The rules are in site/src, in questions, practice, rounds, inquiry, answers, form, request, short_copy
-and sitting, and promises.stet states them for a whole form, with its long proofs in rhythm.stet and
-afresh.stet. package.stet and app.stet limit which code may write the form, withdraw help or speak. The
-views are in site/src/screens and site/src/symbols.
-
-## Where the brief was silent
-
-The owner has accepted all of these.
-
-- **Can someone decline help after a conflict?** Yes, but only by two new answers that agree, and
-  aren't shaky. Two out of three aren't enough, even with a Not sure between them, and the request says
-  that earlier answers were different.
-- **A topic with no firm help** reads "no help wanted" in the short copy only if all three needs are firmly
-  "on my own", since a conflict is never a refusal. If it's been begun, it otherwise reads "not settled yet".
-- **There's no third round,** even if the first conflict comes in the second. Questions are tiring, and
-  Ask again offers another style.
-- **How often** is a detail. It's asked once, only where help is firmly wanted, and is never called firm.
-  It goes for good with the topic's last firm wish for help, and is asked afresh with the next.
-- **Change it** reopens an answer, and never turns it into its opposite. The person reviews a helper's
-  answers too. One that they disagree with stays, with that noted beside it, even if the helper
-  takes it back and gives it again. If a statement is reviewed twice, in two tabs or by Check again,
-  the later verdict stands.
-- **A sitting ends** at Rest, at a reload, at a tap on the badge that says who is answering, or after 30
-  minutes with no answer, which includes time that the device spent asleep. The next one begins by
-  asking who is answering. Each tab has its own sitting.
-- **A helper needn't give a name.** Those who give the same name, or none, count as one helper, and
-  see what's recorded under it before they change it.
-- **Anyone can erase the form or change its name.** A password would lock out the person that it's for.
-- **Read aloud stays silent** if the device has no English voice of its own, since answers are private
-  matters of health.
+Only tested:
+- The voice is English, and one that's listed later is used from then on, beginning with the screen that's
+  showing. With none, Read aloud is silent, and "This device has no voice to read with." stays under the top
+  buttons.
 - A browser keeps one person's form, where it outlasts a crash or a flat battery. A form that an earlier
-  version saved is moved there at its next save, and that version can't see it afterward. Erasing is
-  under For family and helpers, and is asked twice.
-- The page is in English, and is always dark on light.
-- **An unfinished practice starts again** once its 12 hours are up, and then counts for nothing.
-- **If the 12 hours end while a question about a need is showing,** a practice takes its place, and the
-  question comes back afterward.
-- **If the device's date is set back,** a practice stays current unless its first reply is then 12 hours
-  or more ahead. So a small correction brings no retake, and a wrong year doesn't make one last.
-- **One shaky "on my own" reads "It needs a second answer.",** as any single reply does. The third and
-  fourth questions come under "Once more, to be sure.", since nothing has gone wrong.
+  version saved is moved there at its next save, and that version can't see it afterward.
+- Anyone can erase the form or change its name, since a password would lock out the person that it's for.
+  Erasing is under For family and helpers, is asked twice, and removes the practices too.
 
-It uses Stet's look, icons and dialog. The second question about firm help isn't a dialog, since it has to
-look like any other question, with Home and Rest in reach. It leaves out toasts, because a notice that
-fades may be gone before it's been read, and extra/undo, because taking back the reply that conflicted would
-let a guess become firm.
+### Every word is whole, and Rest is in sight
+
+The page is in English, and is always dark on light.
+
+Only tested:
+- On each kind of screen, no word is broken, cut off or covered, nothing scrolls sideways, and the top
+  buttons are in the window. test/whole_words.py measures that at about 40 sizes of window and type, in
+  whichever font the machine has. In large type on an upright phone, each screen opens at its top.
+- Say it again covers no words, and the line about having no voice covers and moves nothing.
 
 ## Limits
 
 **Answers that may not be meant**
 - Two answers can agree by chance, so tapping at random can make a need firm. The practice makes that rarer
   for "on my own", the review is a chance to catch it, and Show each reply lets a reader judge.
-- A Skip, a Not sure, or a break such as a Rest can put tapping by turns out of step. It can then make a need
-  firm, even as "on my own", as it can when one need is asked again by itself. It may also keep each
+- A Skip, a Not sure, or a break such as a Rest can put tapping by turns out of step. It can then make a
+  need firm, even as "on my own", as it can when one need is asked again by itself. It may also keep each
   statement in the review, which confirms nothing.
 - Other rhythms, such as first, second, second, first, can pass the practice or make a need firm, even as
   "on my own". Two diagonal spots by turns can pass the practice too.
@@ -308,15 +311,15 @@ let a guess become firm.
 
 **Who is answering, and privacy**
 - The page has to take people's word for who they are, and the browser's word for where a voice is.
-- Helpers who give the same name, or none, aren't told that they count as one. So the second can replace
-  the first one's answer, and the person's I agree goes with it.
+- Helpers who give the same name, or none, aren't told that they count as one. So the second can replace the
+  first one's answer, and the person's I agree goes with it.
 - The browser's history keeps the person's name, even after Erase everything.
 
 **Saving**
 - If two tabs save within about a tenth of a second, the browser may lose one step, with no warning.
 - An earlier version of the page shouldn't be given the form again, by a rollback or an old tab, and nothing
-  stops that. Its next save would drop the practices and forget which replies were shaky, which makes a shaky
-  "on my own" firm for good. It can't read a form in which "It needs four answers." has been reviewed.
+  stops that. Its next save would drop the practices and forget which replies were shaky, which makes a
+  shaky "on my own" firm for good. It can't read a form in which "It needs four answers." has been reviewed.
 - If an earlier version had already brought an old How often back into the request, it stays, since nothing
   that's saved tells it from a new one.
 
@@ -330,5 +333,38 @@ let a guess become firm.
 **What has been tried**
 - The page isn't a clinical assessment, and hasn't been tried by people with aphasia or their therapists.
 - It has been tried only in Chromium, and with no real phone, voice, screen reader or printer.
+- The tests check what's given to a voice, and where the form is kept. The few lines that reach the
+  browser's own voices were tried by hand, and so was killing the browser.
 - Stet's pages are experimental, and the proofs about the sitting and the voice rest on its model of a page.
   No proof covers a saved form that's been edited by hand.
+
+## Stet's parts
+
+The page uses Stet's look, icons and dialog. The second question about firm help isn't a dialog, since it
+has to look like any other question, with Home and Rest in reach. The page leaves out toasts, because a
+notice that fades may be gone before it's been read, and extra/undo, because taking back the reply that
+conflicted would let a guess become firm.
+
+## A map of the files
+
+The program is in site/src. Tests are in the .tests files, beside what they test.
+
+| Files | What they hold |
+|-|-|
+| needs, questions, rounds, practice, inquiry, answers | What is asked, and what the person's replies add up to |
+| form, step_rules, withdrawal | The steps that change the form, their claims, and those that need a second question |
+| statements, wording, request, short_copy | The request and its words |
+| promises, afresh, rhythm | Claims about a whole form, and their long proofs. promises.tests has the plain model |
+| saved, sitting, voice | The saved form, who is answering, and Read aloud |
+| app, frame, stage, lines, screens/, symbols/ | The screens, the parts that they share, and the drawings |
+| testing/ | The tests' shared ways to fill in a form and to tap through the page |
+
+The code uses these words in its own way.
+- A **drill** is one of the practice's four questions.
+- A **pace** is an answer to How often.
+- **Advice** is what one helper thinks about one need.
+- An **inquiry** is all the rounds that the person has been asked about one need.
+- A **standing** is where an inquiry leaves its need: not asked, open (the page says "not settled"), or
+  firm.
+- A **footing** is the line under a statement that says how much weight it bears, such as "Asked once. Not
+  double-checked."

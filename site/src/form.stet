@@ -110,11 +110,9 @@ pub fn Form.apply(edit self, by: Answerer, step: Step) {
   // Conflicting replies are never a refusal.
   claim conflict_stays_open(old self, self)
 
-  // A practice comes first, and changes no answer.
+  // A practice comes first, and after a miss, turning help down takes four answers.
   claim practice_is_taken_only_when_due(old self, by, step, self)
   claim practice_changes_no_answer(old self, step, self)
-
-  // After a miss, turning help down takes four answers.
   claim miss_makes_reply_shaky(old self, by, step, self)
   claim shaky_rounds_stay_so(old self, self)
   claim refusal_after_miss_takes_four(old self, self)

@@ -57,6 +57,16 @@ test "anyone's sitting ends after half an hour, counted from their last answer" 
   expect heading(tab) == "Who is answering?"
 }
 
+test "skipping a question about a need doesn't prolong a sitting" {
+  tab = open_topic("Calls")
+  wait(20m)
+  answer(tab, ["Skip"])
+  wait(9m)
+  expect heading(tab) == "Do you want help answering the phone?"
+  wait(2m)
+  expect heading(tab) == "Who is answering?"
+}
+
 test "Keep the help and Skip don't prolong a sitting, but Answer again does" {
   (label, after_9, after_11) = each(
     ("Keep the help", "Shopping. Thank you.", "Who is answering?"),

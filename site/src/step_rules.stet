@@ -66,7 +66,7 @@ spec fn conflict_stays_open(earlier: Form, later: Form) -> Bool {
   }
 }
 
-// ## A practice comes first, and changes no answer
+// ## A practice comes first, and after a miss, turning help down takes four answers
 
 // Only the person answers the practice, and they can't retake one that's finished and current.
 spec fn practice_is_taken_only_when_due(
@@ -87,8 +87,6 @@ spec fn practice_changes_no_answer(earlier: Form, step: Step, later: Form) -> Bo
       and later.advice == earlier.advice
   }
 }
-
-// ## After a miss, turning help down takes four answers
 
 // A reply makes its round shaky just if the latest finished practice has a miss.
 spec fn miss_makes_reply_shaky(earlier: Form, by: Answerer, step: Step, later: Form) -> Bool {

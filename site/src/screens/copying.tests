@@ -26,6 +26,23 @@ const anns_lines: List<Text> = [
   "Ask me for my full request.",
 ]
 
+test "README.md's example runs as it's shown" {
+  tab = open_topic("Shopping")
+  answer(tab, ["Yes", "Yes", "No", "With a helper", "With a helper", "On my own", "Once a week"])
+  tab.click("Go on")
+  tab.click("Check my request")
+  answer(tab, List.filled(4, Text("Keep it")))
+  tab.click("See my request")
+  tab.type("My name", "Ann")
+  expect copy_short(tab) == [
+    "Support request from Ann",
+    "Shopping: help buying food and carrying bags (once a week).",
+    "Calls: not answered yet.",
+    "Outings: not answered yet.",
+    "Ask me for my full request.",
+  ]
+}
+
 test "Copy short copies five lines, with no line break after the last" {
   expect copy_short(open_anns_request()) == anns_lines
 }
